@@ -1,0 +1,2 @@
+# moveplan
+Turns a batch of simultaneous renames, moves and copies into safe single steps, using one spare place to break cycles.
