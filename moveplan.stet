@@ -33,12 +33,17 @@ Clash is Shown {
   }
 }
 
-// Fails with the first clash in the batch, if there is one.
-fn check_batch<Place: Key + Copy>(batch: [Transfer<Place>], spare: Place) fails Clash {
-  var first_sent_to = Map<Place, Int>()
+// Returns the source of each destination, or fails with the first clash in the batch.
+fn check_batch<Place: Key + Copy>(batch: [Transfer<Place>], spare: Place) -> Map<Place, Place>
+    fails Clash {
+  var source_of = Map<Place, Place>()
   for at, transfer in batch {
     if transfer.from == spare or transfer.to == spare { fail :mentions_spare(at) }
-    first = first_sent_to.get_or_insert(transfer.to, at)
-    if batch[first].from != transfer.from { fail :same_destination(first, at) }
+    if source_of.get_or_insert(transfer.to, transfer.from) != transfer.from {
+      first = batch.find_where(other => other.to == transfer.to) else panic("it's in the batch")
+      fail :same_destination(first, at)
+    }
   }
+
+  source_of
 }

@@ -9,7 +9,8 @@ test "a place that's sent to itself can't receive anything else" {
 }
 
 test "a repeated transfer isn't a clash" {
-  check_batch([Transfer.move("a", "b"), Transfer.copy("a", "b")], "spare")
+  batch = [Transfer.move(1, 2), Transfer.copy(1, 2)]
+  expect check_batch(batch, 0) == Map.of_pairs([(2, 1)])
 }
 
 test "the spare is refused as a source, a destination or both" {
