@@ -3,6 +3,9 @@
 
 pub module
 
+import ./order
+import ./sources { Source, group }
+
 // A move leaves its source empty, and a copy leaves it as it was. A rename is a move.
 pub type Kind = move | copy
 
@@ -31,6 +34,65 @@ Clash is Shown {
       :mentions_spare(at) => "transfer {at} mentions the spare place"
     }
   }
+}
+
+// Returns steps that, performed in order, have the same outcome as reading every source in the
+// batch and then writing every destination. A place that's moved away, and isn't a destination,
+// ends up empty. The steps may overwrite `spare`, and leave nothing in it.
+//
+// Places that differ have to be independent, so that writing to one never changes another.
+pub fn plan<Place: Key + Copy>(batch: [Transfer<Place>], spare: Place) -> List<Transfer<Place>>
+    fails Clash {
+  source_of = check_batch(batch, spare)
+  sources = group(batch, source_of)
+  turns = order.turns(sources.map((place, _) => writer(sources, source_of, place)))
+
+  var steps = List<Transfer<Place>>(), saved: Int? = none
+  for at, turn in turns {
+    if turn.cycle_size > 0 {
+      last = turns[at + turn.cycle_size - 1].source
+      steps.push(Transfer {
+        kind: sources.value_at(last).kind,
+        from: sources.key_at(last),
+        to: spare,
+      })
+
+      saved = last
+    }
+
+    source = sources.value_at(turn.source)
+    if saved == turn.source {
+      send(edit steps, source, spare, :move)
+      saved = none
+    } else {
+      send(edit steps, source, sources.key_at(turn.source), source.kind)
+    }
+  }
+
+  steps
+}
+
+// Returns the position of the other source, if there is one, whose value is going to `place`.
+fn writer<Place: Key + Copy>(
+  sources: Map<Place, Source<Place>>,
+  source_of: Map<Place, Place>,
+  place: Place,
+) -> Int? {
+  from = try source_of.get(place)
+  if from == place { none } else { sources.position(from) }
+}
+
+// Adds the steps that send a source's value, which is now in `holder`, to all of its destinations.
+fn send<Place: Key + Copy>(
+  edit steps: List<Transfer<Place>>,
+  source: Source<Place>,
+  holder: Place,
+  kind: Kind,
+) {
+  from source, holder
+
+  for to in source.copies { steps.push(Transfer.copy(holder, to)) }
+  steps.push(Transfer { kind, from: holder, to: source.last })
 }
 
 // Returns the source of each destination, or fails with the first clash in the batch.
