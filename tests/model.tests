@@ -1,0 +1,126 @@
+// Performs plans on a row of numbered places, and compares them with doing the batch all at once.
+
+import moveplan { Transfer, plan }
+
+const place_count = 7
+const spare = 0
+
+// There are few places, so that generated transfers often overlap.
+type AnyPlace = Int where 0 <= it < place_count
+type OrdinaryPlace = Int where 1 <= it < place_count
+
+// Each place starts with its own number as its value. The spare starts empty.
+fn start() -> List<Int?> {
+  List.filled_by(place_count, place => if place == spare { none } else { some(place) })
+}
+
+fn all_at_once(batch: [Transfer<Int>], moves_empty: Bool) -> List<Int?> {
+  before = start()
+  var after = start()
+  for transfer in batch {
+    if moves_empty and transfer.kind == :move { after[transfer.from] = none }
+  }
+
+  for transfer in batch { after[transfer.to] = before[transfer.from] }
+  after
+}
+
+fn one_at_a_time(steps: [Transfer<Int>], moves_empty: Bool) -> List<Int?> {
+  var places = start()
+  for step in steps {
+    expect step.from != step.to and places[step.from] is not none
+    places[step.to] = places[step.from]
+    if moves_empty and step.kind == :move { places[step.from] = none }
+  }
+
+  places
+}
+
+// The place whose value replaces this one's, if there is one.
+fn overwriter(batch: [Transfer<Int>], place: Int) -> Int? {
+  batch.first_where(transfer => transfer.to == place and transfer.from != place)?.from
+}
+
+// Counts each cycle at its lowest place.
+fn cycle_count(batch: [Transfer<Int>]) -> Int {
+  var count = 0
+  for lowest in 0..place_count {
+    var place = lowest
+    for _ in 0..place_count {
+      place = overwriter(batch, place) else break
+      if place == lowest { count += 1 }
+      if place <= lowest { break }
+    }
+  }
+
+  count
+}
+
+fn check_plan(batch: [Transfer<Int>]) {
+  steps = plan(batch, spare)
+  expect one_at_a_time(steps, true) == all_at_once(batch, true)
+
+  // Registers are never emptied, so the spare keeps a value that nobody needs.
+  expect one_at_a_time(steps, false)[1..] == all_at_once(batch, false)[1..]
+
+  expect steps.count(step => step.to == spare) == cycle_count(batch)
+  for place in 1..place_count {
+    expect steps.count(step => step.to == place) == Int(overwriter(batch, place) is not none)
+  }
+
+  for at, step in steps {
+    // A move out of one of the user's places goes where they asked, or to the spare.
+    if step.kind == :move and step.from != spare and step.to != spare { expect batch.has(step) }
+
+    // A place is moved away before it's written to, so a rename never has to replace a file that's
+    // itself being renamed.
+    expect not steps[at..].any(later => later.kind == :move and later.from == step.to)
+      or step.to == spare
+  }
+}
+
+test "every batch on four places that has one transfer for each destination" {
+  var batch = List<Transfer<Int>>()
+  for to in 1..=4 {
+    from = each(0..=4)
+    if from != spare { batch.push(Transfer { kind: each(:move, :copy), from, to }) }
+  }
+
+  check_plan(batch)
+}
+
+test "batches with repeated transfers, in any order" (
+  source_of: [OrdinaryPlace; place_count],
+  picks: List<(moveplan.Kind, OrdinaryPlace)>,
+) {
+  check_plan(picks.map(((kind, to)) => Transfer<Int> { kind, from: source_of[to], to }))
+}
+
+fn is_allowed(batch: [Transfer<Int>]) -> Bool {
+  batch.all(
+    a => a.from != spare and a.to != spare and batch.all(b => a.to != b.to or a.from == b.from)
+  )
+}
+
+test "any batch is planned, or else refused for its earliest clash" (
+  picks: List<(moveplan.Kind, AnyPlace, AnyPlace)>,
+) {
+  batch = picks.map(((kind, from, to)) => Transfer<Int> { kind, from, to })
+  for at, transfer in batch {
+    if is_allowed(batch[..=at]) { continue }
+    if transfer.from == spare or transfer.to == spare {
+      expect plan(batch, spare) fails :mentions_spare(index) and index == at
+    } else {
+      expect plan(batch, spare) fails :same_destination(first, second)
+        and first < second
+        and second == at
+        and batch[first].to == transfer.to
+        and batch[first].from != transfer.from
+    }
+
+    check_plan(batch[..at])
+    return
+  }
+
+  check_plan(batch)
+}
