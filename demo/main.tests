@@ -1,0 +1,18 @@
+import system { FakeLog, FakeStdout }
+
+test "the demo swaps two files, rotates three registers and explains a clash" {
+  var stdout = FakeStdout.new()
+  code = with Console = edit stdout, Log = FakeLog.new() { main() }
+  expect code == 0
+  expect stdout.out.utf8_lossy().lines() == [
+    "mv draft.txt spare.tmp",
+    "cp final.txt backup.txt",
+    "mv final.txt draft.txt",
+    "mv spare.tmp final.txt",
+    "mov rax, rdi",
+    "mov rdi, rdx",
+    "mov rdx, rsi",
+    "mov rsi, rax",
+    "refused: a.jpg and b.jpg both go to cover.jpg",
+  ]
+}
