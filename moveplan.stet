@@ -4,7 +4,7 @@
 pub module
 
 import ./order
-import ./sources { Source, group }
+import ./sources { Source, group, lists_sources }
 
 // A move leaves its source empty, and a copy leaves it as it was. A rename is a move.
 pub type Kind = move | copy
@@ -43,6 +43,9 @@ Clash is Shown {
 // Places that differ have to be independent, so that writing to one never changes another.
 pub fn plan<Place: Key + Copy>(batch: [Transfer<Place>], spare: Place) -> List<Transfer<Place>>
     fails Clash {
+  claim succeeds == is_allowed(batch, spare)
+  claim if fails Clash(clash) { is_real(clash, batch, spare) }
+
   source_of = check_batch(batch, spare)
   sources = group(batch, source_of)
   turns = order.turns(sources.map((place, _) => writer(sources, source_of, place)))
@@ -98,8 +101,14 @@ fn send<Place: Key + Copy>(
 // Returns the source of each destination, or fails with the first clash in the batch.
 fn check_batch<Place: Key + Copy>(batch: [Transfer<Place>], spare: Place) -> Map<Place, Place>
     fails Clash {
+  claim succeeds == is_allowed(batch, spare)
+  claim if fails Clash(clash) { is_real(clash, batch, spare) }
+  claim if succeeds { lists_sources(result, batch) }
+
   var source_of = Map<Place, Place>()
   for at, transfer in batch {
+    invariant lists_sources(source_of, batch[..at])
+
     if transfer.from == spare or transfer.to == spare { fail :mentions_spare(at) }
     if source_of.get_or_insert(transfer.to, transfer.from) != transfer.from {
       first = batch.find_where(other => other.to == transfer.to) else panic("it's in the batch")
@@ -108,4 +117,21 @@ fn check_batch<Place: Key + Copy>(batch: [Transfer<Place>], spare: Place) -> Map
   }
 
   source_of
+}
+
+// The claims above are written in terms of these definitions, which are never compiled.
+
+pub spec fn is_allowed<Place: Key>(batch: [Transfer<Place>], spare: Place) -> Bool {
+  every a in batch {
+    a.from != spare and a.to != spare and every b in batch { a.to != b.to or a.from == b.from }
+  }
+}
+
+pub spec fn is_real<Place: Key>(clash: Clash, batch: [Transfer<Place>], spare: Place) -> Bool {
+  match clash {
+    :same_destination(a, b) =>
+      0 <= a < b < batch.size and batch[a].to == batch[b].to and batch[a].from != batch[b].from
+    :mentions_spare(at) =>
+      0 <= at < batch.size and (batch[at].from == spare or batch[at].to == spare)
+  }
 }

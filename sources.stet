@@ -31,3 +31,14 @@ pub fn group<Place: Key + Copy>(
 
   sources
 }
+
+// Whether `source_of` has the source of each destination in the batch, and nothing else.
+pub spec fn lists_sources<Place: Key>(
+  source_of: Map<Place, Place>,
+  batch: [Transfer<Place>],
+) -> Bool {
+  (every transfer in batch { source_of.get(transfer.to) == some(transfer.from) })
+    and every to, _ in source_of {
+      any transfer in batch { transfer.to == to }
+    }
+}
