@@ -13,14 +13,46 @@ pub fn group<Place: Key + Copy>(
   batch: [Transfer<Place>],
   source_of: Map<Place, Place>,
 ) -> Map<Place, Source<Place>> {
+  proved require lists_sources(source_of, batch)
+  claim is_grouped(result, source_of)
+  claim every from, source in result {
+    (source.kind == :move) == (is_moved(batch, from) and source_of.get(from) != some(from))
+  }
+
   var sources = Map<Place, Source<Place>>()
-  for transfer in batch {
+  for at, transfer in batch {
+    invariant every done in batch[..at] { done.from == done.to or sources.has(done.from) }
+    invariant every from, source in sources {
+      source.copies.is_empty() and goes_to(source_of, from, source.last)
+    }
+
+    invariant every from, source in sources {
+      (source.kind == :move)
+        == any done in batch[..at] { done.kind == :move and done.from == from and done.to != from }
+    }
+
     if transfer.from == transfer.to { continue }
     source = Source { copies: [], last: transfer.to, kind: transfer.kind }
     if transfer.kind == :move or not sources.has(transfer.from) { sources[transfer.from] = source }
   }
 
+  spec chosen = sources
   for to, from in source_of {
+    invariant every place: Place { sources.has(place) == chosen.has(place) }
+    invariant every place, source in sources {
+      source.last == chosen[place].last
+        and (source.kind == :move)
+          == (chosen[place].kind == :move
+            and (source_of.get(place) != some(place) or _rest.has(place)))
+    }
+
+    invariant every place, source in sources {
+      every other: Place {
+        source.copies.count_of(other)
+          == Int(goes_to(source_of, place, other) and other != source.last and not _rest.has(other))
+      }
+    }
+
     edit source = sources.get(from) else continue
     if to == from {
       source.kind = :copy  // It's also its own destination, so it has to keep its value.
@@ -32,6 +64,8 @@ pub fn group<Place: Key + Copy>(
   sources
 }
 
+// The claims above are written in terms of these definitions, which are never compiled.
+
 // Whether `source_of` has the source of each destination in the batch, and nothing else.
 pub spec fn lists_sources<Place: Key>(
   source_of: Map<Place, Place>,
@@ -41,4 +75,29 @@ pub spec fn lists_sources<Place: Key>(
     and every to, _ in source_of {
       any transfer in batch { transfer.to == to }
     }
+}
+
+pub spec fn is_moved<Place: Key>(batch: [Transfer<Place>], place: Place) -> Bool {
+  any transfer in batch { transfer.kind == :move and transfer.from == place }
+}
+
+// How many times this source sends its value to a place.
+pub spec fn Source.times_sent<Place: Key>(self, to: Place) -> Int {
+  @copies.count_of(to) + Int(@last == to)
+}
+
+// Whether each source sends its value once to each of its other destinations, and nowhere else.
+pub spec fn is_grouped<Place: Key>(
+  sources: Map<Place, Source<Place>>,
+  source_of: Map<Place, Place>,
+) -> Bool {
+  (every to, from in source_of { to == from or sources.has(from) })
+    and every from, source in sources {
+      every to: Place { source.times_sent(to) == Int(goes_to(source_of, from, to)) }
+    }
+}
+
+// Whether the value in one place is going to a different one.
+pub spec fn goes_to<Place: Key>(source_of: Map<Place, Place>, from: Place, to: Place) -> Bool {
+  to != from and source_of.get(to) == some(from)
 }
