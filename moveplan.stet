@@ -3,7 +3,7 @@
 
 pub module
 
-part proofs/plan
+part proofs/plan, proofs/cycles
 
 import ./order { Turn }
 import ./sources { Source, goes_to, group, is_grouped, is_moved, lists_sources }
@@ -62,6 +62,8 @@ pub fn plan<Place: Key + Copy>(batch: [Transfer<Place>], spare: Place) -> List<T
     }
   }
 
+  claim if succeeds { breaks_only_cycles(saved_places(result, spare), batch) }
+
   source_of = check_batch(batch, spare)
   sources = group(batch, source_of)
   writers = sources.map((place, _) => writer(sources, source_of, place))
@@ -70,8 +72,11 @@ pub fn plan<Place: Key + Copy>(batch: [Transfer<Place>], spare: Place) -> List<T
 
   var steps = List<Transfer<Place>>(), saved: Int? = none
   spec var sent = SpecSet<Place>(), held: Place? = none, cycle_start = 0, cycle_end = 0
+  spec var starts = List<Int>()
   for at, turn in turns {
     invariant every k, other in turns { sent.has(sources.key_at(other.source)) == (k < at) }
+    invariant every start in starts { start < at }
+    invariant are_cycle_ends(saved_places(steps, spare), starts, sources, turns)
     invariant is_partway(steps, sources, source_of, spare, sent, held)
     invariant if saved is some(source) {
       0 <= cycle_start < at < cycle_end <= turns.size
@@ -99,6 +104,9 @@ pub fn plan<Place: Key + Copy>(batch: [Transfer<Place>], spare: Place) -> List<T
       saved = last
       spec held = some(sources.key_at(last))
       spec cycle_start = at
+      spec starts = starts + [at]
+      prove saved_places(steps, spare) == saved_places(unsaved, spare) + [sources.key_at(last)]
+      prove are_cycle_ends(saved_places(steps, spare), starts, sources, turns)
       spec cycle_end = at + turn.cycle_size
       proof saving_is_safe(unsaved, steps, sources, source_of, spare, sent, sources.key_at(last))
     }
@@ -128,6 +136,7 @@ pub fn plan<Place: Key + Copy>(batch: [Transfer<Place>], spare: Place) -> List<T
       proof sending_is_safe(before, steps, sources, source_of, spare, sent, held, place)
     }
 
+    prove saved_places(steps, spare) == saved_places(before, spare)
     spec sent = sent.with_key(place)
   }
 
@@ -135,6 +144,15 @@ pub fn plan<Place: Key + Copy>(batch: [Transfer<Place>], spare: Place) -> List<T
     prove order.has_turn(turns, sources.position(place) else 0)
   }
 
+  proof one_save_for_each_cycle(
+    saved_places(steps, spare),
+    starts,
+    batch,
+    sources,
+    source_of,
+    writers,
+    turns,
+  )
   proof all_sent(steps, batch, sources, source_of, spare, sent)
   steps
 }
@@ -159,8 +177,19 @@ fn send<Place: Key + Copy>(
   from source, holder
   proved require source.times_sent(holder) == 0
   claim is_sent(old steps, steps, source, holder, kind)
+  claim every spare: Place {
+    if source.times_sent(spare) == 0 {
+      saved_places(steps, spare) == saved_places(old steps, spare)
+    }
+  }
 
   for at, to in source.copies {
+    invariant every spare: Place {
+      if source.times_sent(spare) == 0 {
+        saved_places(steps, spare) == saved_places(old steps, spare)
+      }
+    }
+
     invariant every place: Place {
       every moves_empty: Bool {
         origin(steps, place, moves_empty) == origin(
@@ -279,4 +308,36 @@ pub spec fn times_written<Place: Key>(steps: [Transfer<Place>], place: Place) ->
 
 pub spec fn is_replaced<Place: Key>(batch: [Transfer<Place>], place: Place) -> Bool {
   any transfer in batch { transfer.to == place and transfer.from != place }
+}
+
+// The source of each step that writes to the spare.
+pub spec fn saved_places<Place: Key + Copy>(steps: [Transfer<Place>], spare: Place) -> [Place] {
+  last = steps.last() else return []
+  earlier = saved_places(steps[..steps.size - 1], spare)
+  if last.to == spare { earlier + [last.from] } else { earlier }
+}
+
+// Whether each of these places is in a cycle, and no two are in the same one.
+pub spec fn breaks_only_cycles<Place: Key + Copy>(
+  saved: [Place],
+  batch: [Transfer<Place>],
+) -> Bool {
+  (every place in saved {
+    any cycle: List<Place> { is_cycle(cycle, batch) and cycle.has(place) }
+  })
+    and every cycle: List<Place> {
+      every j in 0..saved.size {
+        every i in 0..j {
+          not (is_cycle(cycle, batch) and cycle.has(saved[i]) and cycle.has(saved[j]))
+        }
+      }
+    }
+}
+
+// Whether the batch replaces each of these places with the next, and the last with the first.
+pub spec fn is_cycle<Place: Key>(places: [Place], batch: [Transfer<Place>]) -> Bool {
+  every at, to in places {
+    from = places[if at + 1 < places.size { at + 1 } else { 0 }]
+    from != to and any transfer in batch { transfer.from == from and transfer.to == to }
+  }
 }
