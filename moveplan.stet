@@ -45,6 +45,8 @@ Clash is Shown {
 // Places that differ have to be independent, so that writing to one never changes another.
 pub fn plan<Place: Key + Copy>(batch: [Transfer<Place>], spare: Place) -> List<Transfer<Place>>
     fails Clash {
+  claim terminates
+  claim never panics
   claim succeeds == is_allowed(batch, spare)
   claim if fails Clash(clash) { is_real(clash, batch, spare) }
   claim if succeeds {

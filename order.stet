@@ -12,7 +12,7 @@ pub data Turn { source: Int, cycle_size: Int = 0 }
 
 // Gives each source one turn, which comes before its writer's unless it's the last of a cycle.
 pub fn turns(writers: [Int?]) -> List<Turn> {
-  require every writer in writers {
+  proved require every writer in writers {
     if writer is some(source) { 0 <= source < writers.size }
   }
 
