@@ -61,9 +61,6 @@ proof fn marked_cycle_is_real<Place: Key + Copy>(
   cycle = cycle_at(sources, turns, start)
   prove every at, to in cycle {
     goes_to(source_of, cycle[if at + 1 < cycle.size { at + 1 } else { 0 }], to)
-  } by {
-    prove writers[turns[start + at].source]
-      == some(turns[if at + 1 < cycle.size { start + at + 1 } else { start }].source)
   }
 }
 
@@ -83,7 +80,6 @@ proof fn cycles_run_together<Place: Key + Copy>(
 
   if from != to {
     next = if from + 1 < a.size { from + 1 } else { 0 }
-    prove source_of.get(a[from]) == some(a[next])
     cycles_run_together(a, b, next, to, batch, source_of)
   }
 }
@@ -109,8 +105,6 @@ proof fn cycle_has_one_end<Place: Key + Copy>(
   marked = cycle_at(sources, turns, first)
   other_end = sources.key_at(turns[second + turns[second].cycle_size - 1].source)
   marked_cycle_is_real(first, batch, sources, source_of, writers, turns)
-  prove first + marked.size <= second
-  prove not marked.has(other_end)
   if cycle.find(marked[marked.size - 1]) is some(from) and cycle.find(other_end) is some(to) {
     cycles_run_together(cycle, marked, from, to, batch, source_of)
   }
@@ -135,8 +129,6 @@ proof fn one_save_for_each_cycle<Place: Key + Copy>(
     any cycle: List<Place> { is_cycle(cycle, batch) and cycle.has(place) }
   } by {
     marked_cycle_is_real(starts[i], batch, sources, source_of, writers, turns)
-    prove cycle_at(sources, turns, starts[i])[turns[starts[i]].cycle_size - 1] == place
-    prove cycle_at(sources, turns, starts[i]).has(place)
   }
 
   prove every cycle: List<Place> {
