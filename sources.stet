@@ -1,7 +1,7 @@
 // Groups a batch by source, so that a plan can send each value everywhere that it's going in one
 // go.
 
-import ./moveplan { Kind, Transfer }
+import ./moveplan { Kind, Transfer, is_moved }
 
 // Where one place's value is going. It's copied to each of `copies`, and then it's sent to `last`,
 // since only the last step that reads a place can be a move.
@@ -15,9 +15,7 @@ pub fn group<Place: Key + Copy>(
 ) -> Map<Place, Source<Place>> {
   proved require lists_sources(source_of, batch)
   claim is_grouped(result, source_of)
-  claim every from, source in result {
-    (source.kind == :move) == (is_moved(batch, from) and source_of.get(from) != some(from))
-  }
+  claim has_kinds(result, source_of, batch)
 
   var sources = Map<Place, Source<Place>>()
   for at, transfer in batch {
@@ -77,8 +75,15 @@ pub spec fn lists_sources<Place: Key>(
     }
 }
 
-pub spec fn is_moved<Place: Key>(batch: [Transfer<Place>], place: Place) -> Bool {
-  any transfer in batch { transfer.kind == :move and transfer.from == place }
+// Whether a source ends with a move exactly when the batch moves it and doesn't send it to itself.
+pub spec fn has_kinds<Place: Key>(
+  sources: Map<Place, Source<Place>>,
+  source_of: Map<Place, Place>,
+  batch: [Transfer<Place>],
+) -> Bool {
+  every from, source in sources {
+    (source.kind == :move) == (is_moved(batch, from) and source_of.get(from) != some(from))
+  }
 }
 
 // How many times this source sends its value to a place.

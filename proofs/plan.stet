@@ -1,161 +1,183 @@
-// The lemmas behind the claims of `plan`.
+// The invariant of the loop in `plan`, and a lemma for each thing that the loop does.
 
 part of moveplan
 
-spec fn is_setting<Place: Key + Copy>(
-  sources: Map<Place, Source<Place>>,
-  source_of: Map<Place, Place>,
-  spare: Place,
-) -> Bool {
-  is_grouped(sources, source_of) and not sources.has(spare) and not source_of.has(spare)
-}
-
-// Whether one of the sources in `sent` has written to this place.
-spec fn has_received<Place: Key + Copy>(
-  source_of: Map<Place, Place>,
-  sent: SpecSet<Place>,
-  place: Place,
-) -> Bool {
-  source_of.get(place) is some(from) and from != place and sent.has(from)
-}
-
-// Describes every place once the sources in `sent` have had their turns, and the value of `held`
-// has been saved in the spare.
-spec fn is_partway<Place: Key + Copy>(
-  steps: [Transfer<Place>],
-  sources: Map<Place, Source<Place>>,
-  source_of: Map<Place, Place>,
-  spare: Place,
-  sent: SpecSet<Place>,
-  held: Place?,
-) -> Bool {
-  opaque
-  reads_only_values(steps, spare)
-    and (if held is none {
-      not has_value(steps, spare, spare)
-    } else {
-      origin(steps, spare, true) == held and origin(steps, spare, false) == held
-    })
-    and (every place, _ in sources {
-      not has_received(source_of, sent, place) or sent.has(place) or held == some(place)
-    })
-    and (every place: Place {
-      place == spare or times_written(steps, place) == Int(has_received(source_of, sent, place))
-    })
-    and every place: Place {
-      every moves_empty: Bool {
-        place == spare
-          or origin(steps, place, moves_empty)
-            == if has_received(source_of, sent, place) {
-              source_of.get(place)
-            } else if moves_empty
-                and (sent.has(place) or held == some(place))
-                and sources.get(place) is some(source)
-                and source.kind == :move {
-                  none
-                } else {
-                  some(place)
-                }
-      }
-    }
-}
-
-// Whether `after` goes on from `before` to send the value in `holder` to the source's destinations.
-spec fn is_sent<Place: Key + Copy>(
-  before: [Transfer<Place>],
-  after: [Transfer<Place>],
-  source: Source<Place>,
-  holder: Place,
-  kind: Kind,
-) -> Bool {
-  (every place: Place {
-    times_written(after, place) == times_written(before, place) + source.times_sent(place)
-  })
-    and (every spare: Place {
-      if reads_only_values(before, spare) and has_value(before, holder, spare) {
-        reads_only_values(after, spare)
-      }
-    })
-    and every place: Place {
-      every moves_empty: Bool {
-        origin(after, place, moves_empty)
-          == if source.times_sent(place) > 0 {
-            origin(before, holder, moves_empty)
-          } else if place == holder and kind == :move and moves_empty {
-            none
-          } else {
-            origin(before, place, moves_empty)
-          }
-      }
-    }
-}
-
-proof fn saving_is_safe<Place: Key + Copy>(
-  before: [Transfer<Place>],
-  after: [Transfer<Place>],
-  sources: Map<Place, Source<Place>>,
-  source_of: Map<Place, Place>,
-  spare: Place,
-  sent: SpecSet<Place>,
-  place: Place,
-) {
-  require is_setting(sources, source_of, spare), sources.has(place), not sent.has(place)
-  require is_partway(before, sources, source_of, spare, sent, none)
-  require after == before + [Transfer { kind: sources[place].kind, from: place, to: spare }]
-  claim is_partway(after, sources, source_of, spare, sent, some(place))
-}
-
-// A source can send its value once each of its destinations has sent or saved its own.
-proof fn sending_is_safe<Place: Key + Copy>(
-  before: [Transfer<Place>],
-  after: [Transfer<Place>],
-  sources: Map<Place, Source<Place>>,
-  source_of: Map<Place, Place>,
-  spare: Place,
-  sent: SpecSet<Place>,
-  held: Place?,
-  place: Place,
-) {
-  require is_setting(sources, source_of, spare), sources.has(place), not sent.has(place)
-  require is_partway(before, sources, source_of, spare, sent, held)
-  require every to, _ in sources {
-    if goes_to(source_of, place, to) { sent.has(to) or held == some(to) }
-  }
-
-  require if held == some(place) {
-    is_sent(before, after, sources[place], spare, :move)
-  } else {
-    is_sent(before, after, sources[place], place, sources[place].kind)
-  }
-
-  claim is_partway(
-    after,
-    sources,
-    source_of,
-    spare,
-    sent.with_key(place),
-    if held == some(place) { none } else { held },
-  )
-}
-
-proof fn all_sent<Place: Key + Copy>(
-  steps: [Transfer<Place>],
+// All that `plan` works out before it writes any steps.
+spec data Job<Place: Key + Copy> {
   batch: [Transfer<Place>],
-  sources: Map<Place, Source<Place>>,
-  source_of: Map<Place, Place>,
   spare: Place,
-  sent: SpecSet<Place>,
-) {
-  require is_setting(sources, source_of, spare), lists_sources(source_of, batch)
-  require every from, source in sources {
-    (source.kind == :move) == (is_moved(batch, from) and source_of.get(from) != some(from))
+  source_of: Map<Place, Place>,
+  sources: Map<Place, Source<Place>>,
+  writers: [Int?],
+  turns: [Turn],
+}
+
+spec fn Job.has_batch(self) -> Bool {
+  lists_sources(@source_of, @batch) and has_kinds(@sources, @source_of, @batch)
+}
+
+spec fn Job.is_grouped(self) -> Bool {
+  is_grouped(@sources, @source_of) and not @sources.has(@spare) and not @source_of.has(@spare)
+}
+
+spec fn Job.is_ordered(self) -> Bool {
+  @writers.size == @sources.size
+    and @turns.size <= 1 << 48
+    and order.is_schedule(@turns, @writers)
+    and (every source in 0..@sources.size { order.has_turn(@turns, source) })
+    and every to in 0..@sources.size {
+      every from in 0..@sources.size {
+        (@writers[to] == some(from))
+          == goes_to(@source_of, @sources.key_at(from), @sources.key_at(to))
+      }
+    }
+}
+
+spec fn Job.is_ready(self) -> Bool { @has_batch() and @is_grouped() and @is_ordered() }
+
+// The place whose turn this is.
+spec fn Job.place_at(self, at: Int) -> Place {
+  source = @turns.get(at)?.source else return @spare
+  if 0 <= source < @sources.size { @sources.key_at(source) } else { @spare }
+}
+
+// The last turn of the cycle that starts at this one.
+spec fn Job.cycle_end(self, start: Int) -> Int {
+  start + (@turns.get(start)?.cycle_size else 0) - 1
+}
+
+spec fn Job.sent_before(self, at: Int) -> SpecSet<Place> {
+  claim every place: Place {
+    result.has(place) == any earlier in 0..at { @place_at(earlier) == place }
   }
 
-  require every place, _ in sources { sent.has(place) }
-  require is_partway(steps, sources, source_of, spare, sent, none)
-  claim has_outcome(steps, batch, spare, true), has_outcome(steps, batch, spare, false)
-  claim reads_only_values(steps, spare), not has_value(steps, spare, spare)
-  claim every place: Place {
-    place == spare or times_written(steps, place) == Int(is_replaced(batch, place))
+  if at <= 0 { SpecSet<Place>() } else { @sent_before(at - 1).with_key(@place_at(at - 1)) }
+}
+
+// The first turn of each cycle that starts before this turn.
+spec fn Job.starts_before(self, at: Int) -> [Int] {
+  claim every start in result { 0 <= start < at and start <= @cycle_end(start) }
+  claim every j in 0..result.size {
+    every i in 0..j { result[i] < result[j] }
   }
+
+  if at <= 0 { return [] }
+  if at - 1 <= @cycle_end(at - 1) {
+    @starts_before(at - 1) + [at - 1]
+  } else {
+    @starts_before(at - 1)
+  }
+}
+
+spec fn Job.held(self, saved: Int?) -> Place? {
+  if saved is some(source) and 0 <= source < @sources.size { @sources.key_at(source) } else { none }
+}
+
+// Whether these steps take the turns before `at`, and save a value for each cycle that starts
+// before `opened`. Only the value for a cycle that hasn't ended is still in the spare.
+spec fn Job.has_reached(self, steps: [Transfer<Place>], at: Int, opened: Int, saved: Int?) -> Bool {
+  @is_partway(steps, @sent_before(at), @held(saved))
+    and @are_cycle_ends(saved_places(steps, @spare), @starts_before(opened))
+    and (saved is none or any start in 0..opened {
+      at <= @cycle_end(start) and saved == @turns.get(@cycle_end(start))?.source
+    })
+    and every start in 0..opened {
+      @cycle_end(start) < at or saved == @turns.get(@cycle_end(start))?.source
+    }
+}
+
+proof fn start_is_safe<Place: Key + Copy>(job: Job<Place>) {
+  require job.has_batch(), is_grouped(job.sources, job.source_of), is_allowed(job.batch, job.spare)
+  claim job.is_grouped(), job.has_reached([], 0, 0, none)
+
+  if job.sources.get(job.spare) is some(source) { prove source.times_sent(source.last) > 0 }
+}
+
+// Cycles don't overlap, so the spare is free when one starts.
+proof fn cycle_can_start<Place: Key + Copy>(
+  job: Job<Place>,
+  before: [Transfer<Place>],
+  after: [Transfer<Place>],
+  at: Int,
+  saved: Int?,
+) {
+  require job.is_ready(), 0 <= at < job.turns.size, job.turns[at].cycle_size > 0
+  require job.has_reached(before, at, at, saved)
+
+  spec last = job.turns[job.cycle_end(at)].source
+
+  require after
+    == before + [
+      Transfer {
+        kind: job.sources.value_at(last).kind,
+        from: job.sources.key_at(last),
+        to: job.spare,
+      },
+    ]
+
+  claim job.has_reached(after, at, at + 1, some(last))
+
+  prove saved is none
+  saving_is_safe(job, before, after, job.sent_before(at), job.sources.key_at(last))
+  prove saved_places(after, job.spare)
+    == saved_places(before, job.spare) + [job.place_at(job.cycle_end(at))]
+  prove job.starts_before(at + 1) == job.starts_before(at) + [at]
+}
+
+// When a source's turn comes, each of its destinations has had its own turn or been saved.
+proof fn turn_is_safe<Place: Key + Copy>(
+  job: Job<Place>,
+  before: [Transfer<Place>],
+  after: [Transfer<Place>],
+  at: Int,
+  saved: Int?,
+) {
+  require job.is_ready(), 0 <= at < job.turns.size, job.has_reached(before, at, at + 1, saved)
+  require job.is_turn_of(job.place_at(at), before, after, job.held(saved))
+  claim job.has_reached(
+    after,
+    at + 1,
+    at + 1,
+    if saved == job.turns[at].source { none } else { saved },
+  )
+
+  place = job.place_at(at)
+  sent = job.sent_before(at)
+  prove every k, other in job.turns {
+    if goes_to(job.source_of, place, job.place_at(k)) { k < at or saved == other.source }
+  } by {
+    prove job.writers[other.source] == some(job.turns[at].source)
+  }
+
+  prove every to, _ in job.sources {
+    if goes_to(job.source_of, place, to) { sent.has(to) or job.held(saved) == some(to) }
+  } by {
+    every_source_has_turn(job, to)
+  }
+
+  sending_is_safe(job, before, after, sent, job.held(saved), place)
+}
+
+proof fn every_source_has_turn<Place: Key + Copy>(job: Job<Place>, place: Place) {
+  require job.is_ordered(), job.sources.has(place)
+  claim any at in 0..job.turns.size { job.place_at(at) == place }
+
+  source = job.sources.position(place) else 0
+  prove order.has_turn(job.turns, source)
+  if job.turns.find_where(turn => turn.source == source) is some(at) {
+    prove job.place_at(at) == place
+  }
+}
+
+proof fn end_is_right<Place: Key + Copy>(job: Job<Place>, steps: [Transfer<Place>], saved: Int?) {
+  require job.is_ready(), job.has_reached(steps, job.turns.size, job.turns.size, saved)
+  claim every moves_empty: Bool { has_outcome(steps, job.batch, job.spare, moves_empty) }
+  claim reads_only_values(steps, job.spare), not has_value(steps, job.spare, job.spare)
+  claim writes_each_change_once(steps, job.batch, job.spare)
+  claim breaks_only_cycles(saved_places(steps, job.spare), job.batch)
+
+  sent = job.sent_before(job.turns.size)
+  prove every place, _ in job.sources { sent.has(place) } by { every_source_has_turn(job, place) }
+  all_sent(job, steps, sent)
+  one_save_for_each_cycle(job, saved_places(steps, job.spare), job.starts_before(job.turns.size))
 }

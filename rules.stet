@@ -1,0 +1,124 @@
+// The definitions that the claims of `plan` are written in. None of them is compiled.
+
+part of moveplan
+
+// Whether the batch leaves out the spare, and has only one source for each destination.
+pub spec fn is_allowed<Place: Key>(batch: [Transfer<Place>], spare: Place) -> Bool {
+  every a in batch {
+    a.from != spare and a.to != spare and every b in batch { a.to != b.to or a.from == b.from }
+  }
+}
+
+// Whether the transfers that a clash points to really do what it says.
+pub spec fn is_real<Place: Key>(clash: Clash, batch: [Transfer<Place>], spare: Place) -> Bool {
+  match clash {
+    :same_destination(a, b) =>
+      0 <= a < b < batch.size and batch[a].to == batch[b].to and batch[a].from != batch[b].from
+    :mentions_spare(at) =>
+      0 <= at < batch.size and (batch[at].from == spare or batch[at].to == spare)
+  }
+}
+
+// Where the value that's in `place` after these steps was at the start, or none if it's now empty.
+// Without `moves_empty`, each step is performed as a copy.
+pub spec fn origin<Place: Key + Copy>(
+  steps: [Transfer<Place>],
+  place: Place,
+  moves_empty: Bool,
+) -> Place? {
+  last = steps.last() else return place
+  earlier = steps[..steps.size - 1]
+  if place == last.to { return origin(earlier, last.from, moves_empty) }
+  if place == last.from and last.kind == :move and moves_empty { return none }
+  origin(earlier, place, moves_empty)
+}
+
+// Whether the steps leave every place but the spare as doing the whole batch at once would.
+pub spec fn has_outcome<Place: Key + Copy>(
+  steps: [Transfer<Place>],
+  batch: [Transfer<Place>],
+  spare: Place,
+  moves_empty: Bool,
+) -> Bool {
+  (every transfer in batch {
+    origin(steps, transfer.to, moves_empty) == some(transfer.from)
+  })
+    and every place: Place {
+      if place != spare and every transfer in batch { transfer.to != place } {
+        origin(steps, place, moves_empty)
+          == if moves_empty and is_moved(batch, place) { none } else { some(place) }
+      }
+    }
+}
+
+// Whether no step reads a place that has been emptied, or what the spare held at the start.
+pub spec fn reads_only_values<Place: Key + Copy>(steps: [Transfer<Place>], spare: Place) -> Bool {
+  last = steps.last() else return true
+  earlier = steps[..steps.size - 1]
+  reads_only_values(earlier, spare) and has_value(earlier, last.from, spare)
+}
+
+// Whether `place` now holds a value that started somewhere other than the spare.
+pub spec fn has_value<Place: Key + Copy>(
+  steps: [Transfer<Place>],
+  place: Place,
+  spare: Place,
+) -> Bool {
+  origin(steps, place, true) is some(first) and first != spare
+}
+
+// Whether one step writes to each place that the batch replaces, and none to any other but the
+// spare.
+pub spec fn writes_each_change_once<Place: Key>(
+  steps: [Transfer<Place>],
+  batch: [Transfer<Place>],
+  spare: Place,
+) -> Bool {
+  every place: Place {
+    place == spare or times_written(steps, place) == Int(is_replaced(batch, place))
+  }
+}
+
+pub spec fn times_written<Place: Key>(steps: [Transfer<Place>], place: Place) -> Int {
+  steps.count(step => step.to == place)
+}
+
+pub spec fn is_replaced<Place: Key>(batch: [Transfer<Place>], place: Place) -> Bool {
+  any transfer in batch { transfer.to == place and transfer.from != place }
+}
+
+// The source of each step that writes to the spare.
+pub spec fn saved_places<Place: Key + Copy>(steps: [Transfer<Place>], spare: Place) -> [Place] {
+  last = steps.last() else return []
+  earlier = saved_places(steps[..steps.size - 1], spare)
+  if last.to == spare { earlier + [last.from] } else { earlier }
+}
+
+// Whether each of these places is in a cycle, and no two are in the same one.
+pub spec fn breaks_only_cycles<Place: Key + Copy>(
+  saved: [Place],
+  batch: [Transfer<Place>],
+) -> Bool {
+  (every place in saved {
+    any cycle: List<Place> { is_cycle(cycle, batch) and cycle.has(place) }
+  })
+    and every cycle: List<Place> {
+      every j in 0..saved.size {
+        every i in 0..j {
+          not (is_cycle(cycle, batch) and cycle.has(saved[i]) and cycle.has(saved[j]))
+        }
+      }
+    }
+}
+
+// Whether the batch replaces each of these places with the next, and the last with the first.
+pub spec fn is_cycle<Place: Key>(places: [Place], batch: [Transfer<Place>]) -> Bool {
+  every at, to in places {
+    from = places[if at + 1 < places.size { at + 1 } else { 0 }]
+    from != to and any transfer in batch { transfer.from == from and transfer.to == to }
+  }
+}
+
+pub spec fn is_moved<Place: Key>(batch: [Transfer<Place>], place: Place) -> Bool {
+  any transfer in batch { transfer.kind == :move and transfer.from == place }
+}
