@@ -8,12 +8,13 @@
 1. After the steps, every destination holds what its source held at the start. No value is overwritten while it's still needed.
 2. A place that's moved away and isn't a destination ends up empty, and every other place that isn't a destination is left as it was.
 3. The spare is used only to break a cycle, and a cycle costs at most one extra step. Otherwise there's one step for each destination that changes.
-4. The spare's old contents are never read, and nothing is left in it at the end.
+4. The spare's old contents are never read, and it holds nothing needed at the end.
 5. A batch is refused exactly when it sends two different sources to one destination or mentions the spare, and the refusal points to transfers that really do so.
 
 ## Other rules
 - A transfer from a place to itself takes no step, but that place is still a destination. So it keeps its value even if it's also moved elsewhere, and sending another source to it is a clash.
 - A repeated transfer takes one step. If it's given both as a move and as a copy, it's a move.
+- If a source is moved to several places, the last of those moves in the batch stays a move, and the others become copies.
 - If a batch has several clashes, the one that's complete earliest is reported. A transfer that clashes in both ways is reported for mentioning the spare.
 - A cycle always goes through the spare, even when one of its values is also copied to a place outside it that could have served instead. That keeps a rename from turning into a copy.
 - The same batch always gets the same steps.

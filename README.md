@@ -1,2 +1,51 @@
 # moveplan
-Turns a batch of simultaneous renames, moves and copies into safe single steps, using one spare place to break cycles.
+Turns a batch of simultaneous renames, moves and copies into safe single steps, using one spare place to break cycles. It suits a bulk file renamer, or a compiler that shuffles registers before a call. It only plans, and you perform the steps.
+
+Add it to your project with `stet add DIR local/moveplan`, where DIR is this folder.
+
+```stet
+import local/moveplan { Transfer, plan }
+
+fn main() {
+  batch = [Transfer.move("a", "b"), Transfer.move("b", "a"), Transfer.copy("b", "backup")]
+  for step in plan(batch, "spare") { Console.print("{step.kind} {step.from} {step.to}") }
+}
+```
+```text
+move a spare
+copy b backup
+move b a
+move spare b
+```
+demo/main.stet also shuffles registers, and explains a refusal.
+
+## Using it
+| Name | What it is |
+|-|-|
+| `Transfer.move(from, to)` | Replaces the value at `to`, and leaves `from` empty unless the batch also writes to it. A rename is a move. |
+| `Transfer.copy(from, to)` | Replaces the value at `to`, and leaves `from` as it was. |
+| `plan(batch, spare)` | Returns the steps to perform in order, or fails with a `Clash`. Each step is a Transfer, with a `kind`, a `from` and a `to`. |
+| `:same_destination(i, j)` | A Clash: `batch[i]` and `batch[j]` send different sources to one destination. |
+| `:mentions_spare(i)` | A Clash: `batch[i]` has the spare as its source or its destination. |
+
+- A place is any type that can be a Map's key and be copied, such as text, a number or your own variant or record.
+- **Different names must be independent places.** The planner can't tell that `a` and `./a` are one file, that `a/b` is inside `a`, or that `eax` is part of `rax`. Give each place one spelling first, and mind file systems that ignore case.
+- The steps overwrite each destination, and may overwrite the spare. So choose a spare that holds nothing you need.
+- A source with several destinations is copied to all but one, and moved last if the batch moves it. The spare is always emptied by a move.
+- If your places can't be emptied, as with registers, perform every step as a copy.
+- Time and memory grow in line with the batch. A million transfers take about 0.3 s between numbered places, and about a second between file names.
+
+## What's proved
+For every batch:
+- After the steps, each destination holds what its source held at the start. Apart from the spare, any other place is empty if it was moved, and otherwise is as it was. If you perform every step as a copy, the same holds, except that nothing is emptied.
+- No step reads a place that has been emptied, or the spare's old contents. The spare ends up with none of the batch's values, unless you perform moves as copies.
+- One step writes to each destination that has a source other than itself. Every other step saves a place that's in a cycle to the spare, and there's at most one of those for each cycle.
+- A batch is refused exactly when it sends two different sources to one destination or mentions the spare, and the Clash points to transfers that do.
+- Planning always ends, and never panics, unless it runs out of memory.
+
+These are the claims on `plan`, whose terms are defined in rules.stet. They're checked for the types of place that this package uses, which are Int, Str and the demo's registers.
+
+## What's only tested
+- A move between two of your places is one that the batch asked for, and a place that the batch moves away is empty by the time that it's written to.
+- Of several clashes, the earliest is reported. The wording of its message is tested too.
+- Batches of a million transfers are planned correctly. test/large.stet prints how long they take, but sets no limit.
