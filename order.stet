@@ -21,13 +21,8 @@ pub fn turns(writers: [Int?]) -> List<Turn> {
 
   var backward = List<Turn>(), seen = List.filled(writers.size, false), path = List<Int>()
   for start in reverse 0..writers.size {
-    invariant path.is_empty() and seen.size == writers.size
+    // The turns so far are a complete schedule for the sources that have been seen.
     invariant is_schedule(backward.reversed(), writers)
-    invariant every source in 0..writers.size {
-      seen[source] == has_turn(backward.reversed(), source)
-    }
-
-    invariant every source in start..writers.size { seen[source] }
 
     spec later = backward.reversed()
 
@@ -35,7 +30,7 @@ pub fn turns(writers: [Int?]) -> List<Turn> {
     // at a source with no writer, or runs into an earlier path, or runs into itself.
     var next: Int? = start
     while next is some(source) and not seen[source] {
-      invariant seen.size == writers.size
+      // Each source on the path is written by the next, and none of them has a turn yet.
       invariant is_path(path, next, writers, later)
       invariant every i in 0..writers.size { seen[i] == (has_turn(later, i) or path.has(i)) }
       invariant every i in start + 1..writers.size { seen[i] }

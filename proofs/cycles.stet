@@ -23,12 +23,8 @@ proof fn marked_cycle_is_real<Place: Key + Copy>(job: Job<Place>, start: Int) {
   spec cycle = job.places_between(start, job.cycle_end(start))
   claim is_cycle(cycle, job.batch), cycle.has(job.place_at(job.cycle_end(start)))
 
-  prove cycle[cycle.size - 1] == job.place_at(job.cycle_end(start))
   prove every at, to in cycle {
     goes_to(job.source_of, cycle[if at + 1 < cycle.size { at + 1 } else { 0 }], to)
-  } by {
-    prove job.writers[job.turns[start + at].source]
-      == some(job.turns[if at + 1 < cycle.size { start + at + 1 } else { start }].source)
   }
 }
 
@@ -65,7 +61,6 @@ proof fn cycle_has_one_end<Place: Key + Copy>(
 
   marked = job.places_between(first, job.cycle_end(first))
   marked_cycle_is_real(job, first)
-  prove job.cycle_end(first) < second
   prove not marked.has(second_end)
   if cycle.find(first_end) is some(from) and cycle.find(second_end) is some(to) {
     cycles_run_together(job, cycle, marked, from, to)

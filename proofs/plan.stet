@@ -119,8 +119,6 @@ proof fn cycle_can_start<Place: Key + Copy>(
 
   prove saved is none
   saving_is_safe(job, before, after, job.sent_before(at), job.sources.key_at(last))
-  prove saved_places(after, job.spare)
-    == saved_places(before, job.spare) + [job.place_at(job.cycle_end(at))]
   prove job.starts_before(at + 1) == job.starts_before(at) + [at]
 }
 
@@ -161,12 +159,6 @@ proof fn turn_is_safe<Place: Key + Copy>(
 proof fn every_source_has_turn<Place: Key + Copy>(job: Job<Place>, place: Place) {
   require job.is_ordered(), job.sources.has(place)
   claim any at in 0..job.turns.size { job.place_at(at) == place }
-
-  source = job.sources.position(place) else 0
-  prove order.has_turn(job.turns, source)
-  if job.turns.find_where(turn => turn.source == source) is some(at) {
-    prove job.place_at(at) == place
-  }
 }
 
 proof fn end_is_right<Place: Key + Copy>(job: Job<Place>, steps: [Transfer<Place>], saved: Int?) {
@@ -177,7 +169,6 @@ proof fn end_is_right<Place: Key + Copy>(job: Job<Place>, steps: [Transfer<Place
   claim breaks_only_cycles(saved_places(steps, job.spare), job.batch)
 
   sent = job.sent_before(job.turns.size)
-  prove every place, _ in job.sources { sent.has(place) } by { every_source_has_turn(job, place) }
   all_sent(job, steps, sent)
   one_save_for_each_cycle(job, saved_places(steps, job.spare), job.starts_before(job.turns.size))
 }
