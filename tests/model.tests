@@ -76,6 +76,9 @@ fn check_plan(batch: [Transfer<Int>]) {
     // itself being renamed.
     expect not steps[at..].any(later => later.kind == :move and later.from == step.to)
       or step.to == spare
+    if batch.any(transfer => transfer.kind == :move and transfer.from == step.to) {
+      expect one_at_a_time(steps[..at], true)[step.to] is none
+    }
   }
 }
 
