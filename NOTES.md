@@ -15,6 +15,6 @@
 - A transfer from a place to itself takes no step, but that place is still a destination. So it keeps its value even if it's also moved elsewhere, and sending another source to it is a clash.
 - A repeated transfer takes one step. If it's given both as a move and as a copy, it's a move.
 - If a source is moved to several places, the last of those moves in the batch stays a move, and the others become copies.
-- If a batch has several clashes, the one that's complete earliest is reported. A transfer that clashes in both ways is reported for mentioning the spare.
+- If a batch has several clashes, the one that's complete earliest is reported. A transfer that clashes in both ways is reported for mentioning the spare. If several earlier transfers go to the same destination, the first of them is named.
 - A cycle always goes through the spare, even when one of its values is also copied to a place outside it that could have served instead. That keeps a rename from turning into a copy.
 - The same batch always gets the same steps.

@@ -23,9 +23,10 @@ pub fn Transfer.copy(take from: Place, take to: Place) -> Transfer<Place> {
   Transfer { kind: :copy, from, to }
 }
 
-// Why a batch was refused. Each number is the index of a transfer in the batch.
+// Why a batch was refused. Each number is the index of a transfer in the batch. Of several clashes,
+// it's the one that's complete earliest.
 pub type Clash =
-  | same_destination(Int, Int)  // Their sources differ. The earlier transfer comes first.
+  | same_destination(Int, Int)  // The first transfer to a place, and a later one from elsewhere.
   | mentions_spare(Int)
 
 Clash is Shown {
@@ -49,6 +50,7 @@ pub fn plan<Place: Key + Copy>(batch: [Transfer<Place>], spare: Place) -> List<T
   claim never panics
   claim succeeds == is_allowed(batch, spare)
   claim if fails Clash(clash) { is_real(clash, batch, spare) }
+  claim if fails Clash(clash) { is_earliest(clash, batch, spare) }
   claim if succeeds {
     every moves_empty: Bool { has_outcome(result, batch, spare, moves_empty) }
   }
@@ -138,6 +140,7 @@ fn check_batch<Place: Key + Copy>(batch: [Transfer<Place>], spare: Place) -> Map
     fails Clash {
   claim succeeds == is_allowed(batch, spare)
   claim if fails Clash(clash) { is_real(clash, batch, spare) }
+  claim if fails Clash(clash) { is_earliest(clash, batch, spare) }
   claim if succeeds { lists_sources(result, batch) }
 
   var source_of = Map<Place, Place>()

@@ -72,6 +72,16 @@ test "the earliest clash is the one that's reported" {
   expect plan(batch, 2) fails :mentions_spare(1)
 }
 
+test "a clash names the first transfer to its destination, even if that's repeated" {
+  batch = [Transfer.copy(1, 3), Transfer.move(1, 3), Transfer.move(2, 3)]
+  expect plan(batch, 0) fails :same_destination(0, 2)
+}
+
+test "a clash that's complete earlier is reported before one that starts earlier" {
+  batch = [Transfer.move(1, 5), Transfer.move(2, 6), Transfer.move(3, 6), Transfer.move(4, 5)]
+  expect plan(batch, 0) fails :same_destination(1, 2)
+}
+
 test "a clash says which transfers are at fault" {
   expect "{Clash.mentions_spare(4)}" == "transfer 4 mentions the spare place"
   expect "{Clash.same_destination(0, 2)}"

@@ -19,6 +19,19 @@ pub spec fn is_real<Place: Key>(clash: Clash, batch: [Transfer<Place>], spare: P
   }
 }
 
+// Whether the batch has no clash before the transfer that completes this one. Mentioning the spare
+// goes before sharing a destination, and a pair starts at the first transfer to its destination.
+pub spec fn is_earliest<Place: Key>(clash: Clash, batch: [Transfer<Place>], spare: Place) -> Bool {
+  match clash {
+    :same_destination(a, b) => 0 <= a < b < batch.size
+      and is_allowed(batch[..b], spare)
+      and batch[b].from != spare
+      and batch[b].to != spare
+      and every earlier in batch[..a] { earlier.to != batch[b].to }
+    :mentions_spare(at) => 0 <= at < batch.size and is_allowed(batch[..at], spare)
+  }
+}
+
 // Where the value that's in `place` after these steps was at the start, or none if it's now empty.
 // Without `moves_empty`, each step is performed as a copy.
 pub spec fn origin<Place: Key + Copy>(

@@ -119,6 +119,7 @@ test "any batch is planned, or else refused for its earliest clash" (
         and second == at
         and batch[first].to == transfer.to
         and batch[first].from != transfer.from
+        and batch[..first].all(earlier => earlier.to != transfer.to)
     }
 
     check_plan(batch[..at])
