@@ -3,10 +3,10 @@
 
 pub module
 
-part rules, proofs/plan, proofs/places, proofs/cycles
+part rules, proofs/plan, proofs/places, proofs/cycles, proofs/moves
 
 import ./order { Turn }
-import ./sources { Source, goes_to, group, has_kinds, is_grouped, lists_sources }
+import ./sources { Source, ends_with_moves, goes_to, group, has_kinds, is_grouped, lists_sources }
 
 // A move leaves its source empty, and a copy leaves it as it was. A rename is a move.
 pub type Kind = move | copy
@@ -61,6 +61,7 @@ pub fn plan<Place: Key + Copy>(batch: [Transfer<Place>], spare: Place) -> List<T
 
   claim if succeeds { writes_each_change_once(result, batch, spare) }
   claim if succeeds { breaks_only_cycles(saved_places(result, spare), batch) }
+  claim if succeeds { moves_only_as_asked(result, batch, spare) }
 
   source_of = check_batch(batch, spare)
   sources = group(batch, source_of)
@@ -70,11 +71,13 @@ pub fn plan<Place: Key + Copy>(batch: [Transfer<Place>], spare: Place) -> List<T
   spec job = Job { batch, spare, source_of, sources, writers, turns }
   proof start_is_safe(job)
   prove job.is_ready()
+  prove job.knows_moves()
 
   // `saved` is the source whose value is in the spare.
   var steps = List<Transfer<Place>>(), saved: Int? = none
   for at, turn in turns {
     invariant job.has_reached(steps, at, at, saved)
+    invariant moves_only_as_asked(steps, batch, spare)
 
     spec unsaved = steps
     if turn.cycle_size > 0 {
@@ -82,6 +85,7 @@ pub fn plan<Place: Key + Copy>(batch: [Transfer<Place>], spare: Place) -> List<T
       kind = sources.value_at(last).kind
       steps.push(Transfer { kind, from: sources.key_at(last), to: spare })
       proof cycle_can_start(job, unsaved, steps, at, saved)
+      proof saving_is_asked_for(job, unsaved, steps, last)
       saved = last
     }
 
@@ -96,6 +100,8 @@ pub fn plan<Place: Key + Copy>(batch: [Transfer<Place>], spare: Place) -> List<T
       send(edit steps, source, sources.key_at(turn.source), source.kind)
       proof turn_is_safe(job, unsent, steps, at, saved)
     }
+
+    proof sending_is_asked_for(job, unsent, steps, turn.source)
   }
 
   proof end_is_right(job, steps, saved)
@@ -124,7 +130,10 @@ fn send<Place: Key + Copy>(
     is_sent(old steps, steps, holder, source.copies + [source.last], kind)
   }
 
+  claim adds_copies_and(old steps, steps, Transfer { kind, from: holder, to: source.last })
+
   for at, to in source.copies {
+    invariant every step in steps { step.kind == :copy or (old steps).has(step) }
     invariant if source.times_sent(holder) == 0 {
       is_sent(old steps, steps, holder, source.copies[..at], :copy)
     }

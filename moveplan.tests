@@ -41,6 +41,13 @@ test "a value in a cycle can also go to places outside it" {
   expect planned(batch) == "a>t b>a t+b t>c"
 }
 
+test "of several moves from one source, the last stays a move, even by way of the spare" {
+  moves = [Transfer.move("a", "b"), Transfer.move("a", "c"), Transfer.move("a", "b")]
+  expect planned(moves) == "a+c a>b"
+  expect planned([Transfer.move("c", "a"), moves[0], moves[1], moves[2]]) == "c>t a+c a>b t>a"
+  expect planned([moves[0], moves[1], moves[2], Transfer.move("c", "a")]) == "a>t c>a t+c t>b"
+}
+
 test "a place that's sent to itself keeps its value when it's also moved" {
   expect planned([Transfer.move("a", "b"), Transfer.move("a", "a")]) == "a+b"
 }

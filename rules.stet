@@ -135,3 +135,42 @@ pub spec fn is_cycle<Place: Key>(places: [Place], batch: [Transfer<Place>]) -> B
 pub spec fn is_moved<Place: Key>(batch: [Transfer<Place>], place: Place) -> Bool {
   any transfer in batch { transfer.kind == :move and transfer.from == place }
 }
+
+// Whether each move is the last that the batch asks for from its source, or is half of that move by
+// way of the spare. The spare is also emptied by a move when its value is only to be copied.
+pub spec fn moves_only_as_asked<Place: Key + Copy>(
+  steps: [Transfer<Place>],
+  batch: [Transfer<Place>],
+  spare: Place,
+) -> Bool {
+  every step in steps { step.kind == :copy or is_asked_for(step, batch, spare) }
+}
+
+pub spec fn is_asked_for<Place: Key + Copy>(
+  step: Transfer<Place>,
+  batch: [Transfer<Place>],
+  spare: Place,
+) -> Bool {
+  if step.to == spare { return is_moved(batch, step.from) }
+  if step.from != spare {
+    return batch.has(step) and last_move(batch, step.from) == some(step.to)
+  }
+
+  every transfer in batch {
+    if transfer.to == step.to and last_move(batch, transfer.from) is some(to) { to == step.to }
+  }
+}
+
+// Where the batch last moves a place to, other than to itself.
+pub spec fn last_move<Place: Key + Copy>(batch: [Transfer<Place>], from: Place) -> Place? {
+  claim if result is some(to) { batch.has(Transfer { kind: :move, from, to }) }
+  claim if result is none {
+    every transfer in batch {
+      transfer.kind == :copy or transfer.from != from or transfer.to == from
+    }
+  }
+
+  last = batch.last() else return none
+  if last.kind == :move and last.from == from and last.to != from { return last.to }
+  last_move(batch[..batch.size - 1], from)
+}

@@ -1,7 +1,7 @@
 // Groups a batch by source, so that a plan can send each value everywhere that it's going in one
 // go.
 
-import ./moveplan { Kind, Transfer, is_moved }
+import ./moveplan { Kind, Transfer, is_moved, last_move }
 
 // Where one place's value is going. It's copied to each of `copies`, and then it's sent to `last`,
 // since only the last step that reads a place can be a move.
@@ -16,10 +16,12 @@ pub fn group<Place: Key + Copy>(
   proved require lists_sources(source_of, batch)
   claim is_grouped(result, source_of)
   claim has_kinds(result, source_of, batch)
+  claim ends_with_moves(result, batch)
 
   var sources = Map<Place, Source<Place>>()
   for at, transfer in batch {
     invariant every done in batch[..at] { done.from == done.to or sources.has(done.from) }
+    invariant ends_with_moves(sources, batch[..at])
     invariant every from, source in sources {
       source.copies.is_empty() and goes_to(source_of, from, source.last)
     }
@@ -83,6 +85,16 @@ pub spec fn has_kinds<Place: Key>(
 ) -> Bool {
   every from, source in sources {
     (source.kind == :move) == (is_moved(batch, from) and source_of.get(from) != some(from))
+  }
+}
+
+// Whether each source that the batch moves ends by going where it's last moved to.
+pub spec fn ends_with_moves<Place: Key + Copy>(
+  sources: Map<Place, Source<Place>>,
+  batch: [Transfer<Place>],
+) -> Bool {
+  every from, source in sources {
+    if last_move(batch, from) is some(to) { source.last == to }
   }
 }
 

@@ -1,0 +1,57 @@
+// The lemmas behind the claim that `plan` only makes the moves that were asked for.
+
+part of moveplan
+
+spec fn Job.knows_moves(self) -> Bool {
+  @has_batch() and @is_grouped() and ends_with_moves(@sources, @batch)
+}
+
+// Whether the steps that `after` adds to `before` are all copies, apart from `last`.
+spec fn adds_copies_and<Place: Key>(
+  before: [Transfer<Place>],
+  after: [Transfer<Place>],
+  last: Transfer<Place>,
+) -> Bool {
+  every step in after { step.kind == :copy or step == last or before.has(step) }
+}
+
+proof fn saving_is_asked_for<Place: Key + Copy>(
+  job: Job<Place>,
+  before: [Transfer<Place>],
+  after: [Transfer<Place>],
+  source: Int,
+) {
+  require job.has_batch(), 0 <= source < job.sources.size
+  require moves_only_as_asked(before, job.batch, job.spare)
+
+  spec kind = job.sources.value_at(source).kind
+
+  require after == before + [Transfer { kind, from: job.sources.key_at(source), to: job.spare }]
+
+  claim moves_only_as_asked(after, job.batch, job.spare)
+}
+
+// A source's value is sent from its own place with its own kind of step, or else from the spare.
+proof fn sending_is_asked_for<Place: Key + Copy>(
+  job: Job<Place>,
+  before: [Transfer<Place>],
+  after: [Transfer<Place>],
+  position: Int,
+) {
+  require job.knows_moves(), 0 <= position < job.sources.size
+
+  spec place = job.sources.key_at(position)
+  spec source = job.sources.value_at(position)
+  spec direct = Transfer<Place> { kind: source.kind, from: place, to: source.last }
+  spec from_spare = Transfer { kind: Kind.move, from: job.spare, to: source.last }
+
+  require moves_only_as_asked(before, job.batch, job.spare)
+  require adds_copies_and(before, after, direct) or adds_copies_and(before, after, from_spare)
+
+  claim moves_only_as_asked(after, job.batch, job.spare)
+
+  prove source.times_sent(source.last) > 0
+  prove goes_to(job.source_of, place, source.last)
+  prove direct.kind == :copy or is_asked_for(direct, job.batch, job.spare)
+  prove is_asked_for(from_spare, job.batch, job.spare)
+}
