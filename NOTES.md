@@ -10,6 +10,7 @@
 3. The spare is used only to break a cycle, and a cycle costs at most one extra step. Otherwise there's one step for each destination that changes.
 4. The spare's old contents are never read, and it holds nothing needed at the end.
 5. A batch is refused exactly when it sends two different sources to one destination or mentions the spare, and the refusal points to transfers that really do so.
+6. A move between two of the caller's places is one that the batch asked for, and a place that the batch moves away is empty when it's written to.
 
 ## Other rules
 - A transfer from a place to itself takes no step, but that place is still a destination. So it keeps its value even if it's also moved elsewhere, and sending another source to it is a clash.

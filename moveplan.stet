@@ -3,7 +3,7 @@
 
 pub module
 
-part rules, proofs/plan, proofs/places, proofs/cycles, proofs/moves
+part rules, proofs/plan, proofs/places, proofs/cycles, proofs/moves, proofs/empty
 
 import ./order { Turn }
 import ./sources { Source, ends_with_moves, goes_to, group, has_kinds, is_grouped, lists_sources }
@@ -62,6 +62,7 @@ pub fn plan<Place: Key + Copy>(batch: [Transfer<Place>], spare: Place) -> List<T
   claim if succeeds { writes_each_change_once(result, batch, spare) }
   claim if succeeds { breaks_only_cycles(saved_places(result, spare), batch) }
   claim if succeeds { moves_only_as_asked(result, batch, spare) }
+  claim if succeeds { moves_away_first(result, batch) }
 
   source_of = check_batch(batch, spare)
   sources = group(batch, source_of)
@@ -130,6 +131,10 @@ fn send<Place: Key + Copy>(
     is_sent(old steps, steps, holder, source.copies + [source.last], kind)
   }
 
+  claim if source.times_sent(holder) == 0 {
+    overwrites_only(old steps, steps, source.copies + [source.last])
+  }
+
   claim adds_copies_and(old steps, steps, Transfer { kind, from: holder, to: source.last })
 
   for at, to in source.copies {
@@ -138,9 +143,17 @@ fn send<Place: Key + Copy>(
       is_sent(old steps, steps, holder, source.copies[..at], :copy)
     }
 
+    invariant if source.times_sent(holder) == 0 {
+      overwrites_only(old steps, steps, source.copies[..at])
+    }
+
+    proof overwrites_one_more(old steps, steps, source.copies[..at], Transfer.copy(holder, to))
+    prove source.copies[..at + 1] == source.copies[..at] + [to]
     steps.push(Transfer.copy(holder, to))
   }
 
+  spec last = Transfer<Place> { kind, from: holder, to: source.last }
+  proof overwrites_one_more(old steps, steps, source.copies, last)
   steps.push(Transfer { kind, from: holder, to: source.last })
 }
 

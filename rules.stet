@@ -174,3 +174,24 @@ pub spec fn last_move<Place: Key + Copy>(batch: [Transfer<Place>], from: Place) 
   if last.kind == :move and last.from == from and last.to != from { return last.to }
   last_move(batch[..batch.size - 1], from)
 }
+
+// Whether each place that the batch moves is empty whenever a step writes to it.
+pub spec fn moves_away_first<Place: Key + Copy>(
+  steps: [Transfer<Place>],
+  batch: [Transfer<Place>],
+) -> Bool {
+  every transfer in batch {
+    transfer.kind == :copy or times_overwritten(steps, transfer.from) == 0
+  }
+}
+
+// How many steps write to a place while it isn't empty. Every place starts out with a value.
+pub spec fn times_overwritten<Place: Key + Copy>(steps: [Transfer<Place>], place: Place) -> Int {
+  last = steps.last() else return 0
+  earlier = steps[..steps.size - 1]
+  times_overwritten(earlier, place) + Int(last.to == place and not is_empty(earlier, place))
+}
+
+pub spec fn is_empty<Place: Key + Copy>(steps: [Transfer<Place>], place: Place) -> Bool {
+  origin(steps, place, true) is none
+}

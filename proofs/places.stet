@@ -92,6 +92,7 @@ spec fn Job.is_turn_of(
   (holder, kind) = if held == some(place) { (@spare, Kind.move) } else { (place, source.kind) }
   if source.times_sent(holder) == 0 {
     is_sent(before, after, holder, source.copies + [source.last], kind)
+      and overwrites_only(before, after, source.copies + [source.last])
   } else {
     true
   }

@@ -77,6 +77,7 @@ spec fn Job.held(self, saved: Int?) -> Place? {
 // before `opened`. Only the value for a cycle that hasn't ended is still in the spare.
 spec fn Job.has_reached(self, steps: [Transfer<Place>], at: Int, opened: Int, saved: Int?) -> Bool {
   @is_partway(steps, @sent_before(at), @held(saved))
+    and @has_made_room(steps)
     and @are_cycle_ends(saved_places(steps, @spare), @starts_before(opened))
     and (saved is none or any start in 0..opened {
       at <= @cycle_end(start) and saved == @turns.get(@cycle_end(start))?.source
@@ -119,6 +120,7 @@ proof fn cycle_can_start<Place: Key + Copy>(
 
   prove saved is none
   saving_is_safe(job, before, after, job.sent_before(at), job.sources.key_at(last))
+  saving_has_room(job, before, after, after[before.size])
   prove job.starts_before(at + 1) == job.starts_before(at) + [at]
 }
 
@@ -154,6 +156,7 @@ proof fn turn_is_safe<Place: Key + Copy>(
   }
 
   sending_is_safe(job, before, after, sent, job.held(saved), place)
+  sending_has_room(job, before, after, sent, job.held(saved), place)
 }
 
 proof fn every_source_has_turn<Place: Key + Copy>(job: Job<Place>, place: Place) {
@@ -167,8 +170,10 @@ proof fn end_is_right<Place: Key + Copy>(job: Job<Place>, steps: [Transfer<Place
   claim reads_only_values(steps, job.spare), not has_value(steps, job.spare, job.spare)
   claim writes_each_change_once(steps, job.batch, job.spare)
   claim breaks_only_cycles(saved_places(steps, job.spare), job.batch)
+  claim moves_away_first(steps, job.batch)
 
   sent = job.sent_before(job.turns.size)
   all_sent(job, steps, sent)
+  room_was_made(job, steps)
   one_save_for_each_cycle(job, saved_places(steps, job.spare), job.starts_before(job.turns.size))
 }
