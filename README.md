@@ -41,7 +41,7 @@ For every batch:
 - No step reads a place that has been emptied, or the spare's old contents. The spare ends up with none of the batch's values, unless you perform moves as copies.
 - One step writes to each destination that has a source other than itself. Every other step saves a place that's in a cycle to the spare, and there's at most one of those for each cycle.
 - A move between two of your places is one that the batch asked for, and the last that it asked for from that source. The same goes for a move that's made in two steps, by way of the spare.
-- A place that the batch moves away is empty by the time that it's written to.
+- A place that the batch moves away is empty by the time that it's written to. The spare is empty again before each cycle after the first is saved to it, and at the end if it was used. Neither holds if you perform moves as copies.
 - A batch is refused exactly when it sends two different sources to one destination or mentions the spare, and the Clash points to transfers that do.
 - Of several clashes, the one that's complete earliest is reported. A pair starts at the first transfer to its destination, and a transfer that clashes in both ways is reported for mentioning the spare.
 - Planning always ends, and never panics, unless it runs out of memory.

@@ -41,7 +41,7 @@ Clash is Shown {
 
 // Returns steps that, performed in order, have the same outcome as reading every source in the
 // batch and then writing every destination. A place that's moved away, and isn't a destination,
-// ends up empty. The steps may overwrite `spare`, and leave nothing in it.
+// ends up empty. If the steps use `spare`, they overwrite what it held, and leave it empty.
 //
 // Places that differ have to be independent, so that writing to one never changes another.
 pub fn plan<Place: Key + Copy>(batch: [Transfer<Place>], spare: Place) -> List<Transfer<Place>>
@@ -63,6 +63,7 @@ pub fn plan<Place: Key + Copy>(batch: [Transfer<Place>], spare: Place) -> List<T
   claim if succeeds { breaks_only_cycles(saved_places(result, spare), batch) }
   claim if succeeds { moves_only_as_asked(result, batch, spare) }
   claim if succeeds { moves_away_first(result, batch) }
+  claim if succeeds { empties_spare(result, spare) }
 
   source_of = check_batch(batch, spare)
   sources = group(batch, source_of)

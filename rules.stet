@@ -185,6 +185,12 @@ pub spec fn moves_away_first<Place: Key + Copy>(
   }
 }
 
+// Whether the spare is emptied after each use, so that only the first finds anything in it.
+pub spec fn empties_spare<Place: Key + Copy>(steps: [Transfer<Place>], spare: Place) -> Bool {
+  times_written(steps, spare) == 0
+    or (times_overwritten(steps, spare) == 1 and is_empty(steps, spare))
+}
+
 // How many steps write to a place while it isn't empty. Every place starts out with a value.
 pub spec fn times_overwritten<Place: Key + Copy>(steps: [Transfer<Place>], place: Place) -> Int {
   last = steps.last() else return 0

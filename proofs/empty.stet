@@ -1,4 +1,5 @@
-// The lemmas behind the claim that `plan` empties a place before it writes to it.
+// The lemmas behind the claims that `plan` empties a moved place, or the spare, before it writes
+// to it.
 
 part of moveplan
 
@@ -105,4 +106,46 @@ proof fn room_was_made<Place: Key + Copy>(job: Job<Place>, steps: [Transfer<Plac
 
 proof fn overwriting_is_writing<Place: Key + Copy>(steps: [Transfer<Place>], place: Place) {
   claim 0 <= times_overwritten(steps, place) <= times_written(steps, place)
+}
+
+// Whether the spare is untouched, or has been emptied after each use but the one for `held`.
+spec fn Job.has_freed_spare(self, steps: [Transfer<Place>], held: Place?) -> Bool {
+  opaque
+  if times_written(steps, @spare) == 0 {
+    held is none and times_overwritten(steps, @spare) == 0 and not is_empty(steps, @spare)
+  } else {
+    times_overwritten(steps, @spare) == 1 and (held is not none or is_empty(steps, @spare))
+  }
+}
+
+proof fn saving_finds_spare_free<Place: Key + Copy>(
+  job: Job<Place>,
+  before: [Transfer<Place>],
+  after: [Transfer<Place>],
+  step: Transfer<Place>,
+) {
+  require job.has_freed_spare(before, none), step.to == job.spare, after == before + [step]
+  claim job.has_freed_spare(after, some(step.from))
+}
+
+// No source sends its value to the spare, and the one that's held there is moved out.
+proof fn sending_frees_spare<Place: Key + Copy>(
+  job: Job<Place>,
+  before: [Transfer<Place>],
+  after: [Transfer<Place>],
+  held: Place?,
+  place: Place,
+) {
+  require job.is_grouped(), job.has_freed_spare(before, held)
+  require job.is_turn_of(place, before, after, held)
+  claim job.has_freed_spare(after, if held == some(place) { none } else { held })
+
+  destinations = job.sources[place].copies + [job.sources[place].last]
+  prove job.sources[place].times_sent(job.spare) == 0
+  prove job.sources[place].times_sent(place) == 0
+  prove destinations.count_of(job.spare) == 0
+  prove not destinations.has(job.spare)
+  prove times_written(after, job.spare) == times_written(before, job.spare)
+  prove times_overwritten(after, job.spare) == times_overwritten(before, job.spare)
+  prove is_empty(after, job.spare) == (held == some(place) or is_empty(before, job.spare))
 }

@@ -78,6 +78,7 @@ spec fn Job.held(self, saved: Int?) -> Place? {
 spec fn Job.has_reached(self, steps: [Transfer<Place>], at: Int, opened: Int, saved: Int?) -> Bool {
   @is_partway(steps, @sent_before(at), @held(saved))
     and @has_made_room(steps)
+    and @has_freed_spare(steps, @held(saved))
     and @are_cycle_ends(saved_places(steps, @spare), @starts_before(opened))
     and (saved is none or any start in 0..opened {
       at <= @cycle_end(start) and saved == @turns.get(@cycle_end(start))?.source
@@ -121,6 +122,7 @@ proof fn cycle_can_start<Place: Key + Copy>(
   prove saved is none
   saving_is_safe(job, before, after, job.sent_before(at), job.sources.key_at(last))
   saving_has_room(job, before, after, after[before.size])
+  saving_finds_spare_free(job, before, after, after[before.size])
   prove job.starts_before(at + 1) == job.starts_before(at) + [at]
 }
 
@@ -157,6 +159,7 @@ proof fn turn_is_safe<Place: Key + Copy>(
 
   sending_is_safe(job, before, after, sent, job.held(saved), place)
   sending_has_room(job, before, after, sent, job.held(saved), place)
+  sending_frees_spare(job, before, after, job.held(saved), place)
 }
 
 proof fn every_source_has_turn<Place: Key + Copy>(job: Job<Place>, place: Place) {
@@ -170,7 +173,7 @@ proof fn end_is_right<Place: Key + Copy>(job: Job<Place>, steps: [Transfer<Place
   claim reads_only_values(steps, job.spare), not has_value(steps, job.spare, job.spare)
   claim writes_each_change_once(steps, job.batch, job.spare)
   claim breaks_only_cycles(saved_places(steps, job.spare), job.batch)
-  claim moves_away_first(steps, job.batch)
+  claim moves_away_first(steps, job.batch), empties_spare(steps, job.spare)
 
   sent = job.sent_before(job.turns.size)
   all_sent(job, steps, sent)

@@ -79,6 +79,9 @@ fn check_plan(batch: [Transfer<Int>]) {
     if batch.any(transfer => transfer.kind == :move and transfer.from == step.to) {
       expect one_at_a_time(steps[..at], true)[step.to] is none
     }
+
+    // The spare is empty again before the next cycle is saved to it.
+    if step.to == spare { expect one_at_a_time(steps[..at], true)[spare] is none }
   }
 }
 
