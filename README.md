@@ -46,8 +46,9 @@ For every batch:
 - Of several clashes, the one that's complete earliest is reported. A pair starts at the first transfer to its destination, and a transfer that clashes in both ways is reported for mentioning the spare.
 - Planning always ends, and never panics, unless it runs out of memory.
 
-These are the claims on `plan`, whose terms are defined in rules.stet. They're checked for the types of place that this package uses, which are Int, Str and the demo's registers.
+These are the claims on `plan`, whose terms are defined in rules.stet. Stet proves them for one type of place at a time. Here that's Int, Text, a record and a variant with fields, which are in proved.stet, and Str and the demo's registers.
 
 ## What's only tested
+- A batch gets the same steps, or the same Clash, whatever type its places are. That's tried on records, variants, optionals and a type that contains itself.
 - The wording of a Clash's message.
 - Batches of a million transfers are planned correctly. test/large.stet prints how long they take, but sets no limit.

@@ -1,0 +1,93 @@
+// Plans over a user's own types of place. Only whether two places are equal should matter, so the
+// answer has to be the one for numbered places, which tests/model.tests checks.
+
+import moveplan { Clash, Kind, Transfer, plan }
+
+const place_count = 7
+
+// Place 0 is the spare.
+type AnyPlace = Int where 0 <= it < place_count
+type OrdinaryPlace = Int where 1 <= it < place_count
+
+data File { folder: List<Text>, name: Text, version: Int? = none }
+type Location = accumulator | register(u8) | stack(Int, u8) | global(Text)
+type Access = variable(Text) | field(Access, Text)
+
+// In each list, some places differ in only one part, or have the same parts in another arrangement.
+const files: List<File> = [
+  File { folder: [], name: "" },
+  File { folder: [""], name: "" },
+  File { folder: ["a"], name: "b" },
+  File { folder: ["b"], name: "a" },
+  File { folder: [], name: "ab" },
+  File { folder: [], name: "ab", version: 0 },
+  File { folder: [], name: "ab", version: 1 },
+]
+
+const locations: List<Location> = [
+  :register(0),
+  :accumulator,
+  :register(1),
+  :stack(0, 1),
+  :stack(1, 0),
+  :stack(1, 1),
+  :global(""),
+]
+
+const optionals: List<Int?> = [0, none, 1, -1, 1 << 32, Int.min_value(), Int.max_value()]
+
+fn accesses() -> List<Access> {
+  [
+    :variable(""),
+    :variable("a"),
+    :variable("b"),
+    :field(:variable("a"), "b"),
+    :field(:variable("b"), "a"),
+    :field(:field(:variable("a"), "b"), "a"),
+    :field(:field(:variable("a"), "a"), "b"),
+  ]
+}
+
+fn named<Place: Key + Copy + Owned>(
+  numbered: [Transfer<Int>],
+  names: [Place],
+) -> List<Transfer<Place>> {
+  numbered.map(it => Transfer<Place> { kind: it.kind, from: names[it.from], to: names[it.to] })
+}
+
+fn check_names<Place: Key + Copy + Owned>(batch: [Transfer<Int>], names: [Place]) {
+  steps = plan(batch, 0) catch expected {
+    expect plan(named(batch, names), names[0]) fails Clash(clash) and clash == expected
+    return
+  }
+
+  expect plan(named(batch, names), names[0]) == named(steps, names)
+}
+
+fn check_each_type(batch: [Transfer<Int>]) {
+  check_names(batch, files)
+  check_names(batch, locations)
+  check_names(batch, optionals)
+  check_names(batch, accesses())
+}
+
+test "two versions of a file are swapped" {
+  spare = File { folder: ["tmp"], name: "notes" }
+  first = File { folder: ["home"], name: "notes", version: 1 }
+  second = File { ..first, version: 2 }
+  expect plan([Transfer.move(first, second), Transfer.move(second, first)], spare)
+    == [Transfer.move(first, spare), Transfer.move(second, first), Transfer.move(spare, second)]
+}
+
+test "a batch gets the same steps whatever its places are" (
+  source_of: [OrdinaryPlace; place_count],
+  picks: List<(Kind, OrdinaryPlace)>,
+) {
+  check_each_type(picks.map(((kind, to)) => Transfer<Int> { kind, from: source_of[to], to }))
+}
+
+test "a batch is refused for the same clash whatever its places are" (
+  picks: List<(Kind, AnyPlace, AnyPlace)>,
+) {
+  check_each_type(picks.map(((kind, from, to)) => Transfer<Int> { kind, from, to }))
+}
