@@ -5,6 +5,8 @@
 
 part proofs/order
 
+import cost
+
 // One source's turn to send its value. If a cycle starts here, `cycle_size` is the number of turns
 // in it, and otherwise it's 0. Each source in a cycle is overwritten by the next, and the last by
 // the first, so the last one's value has to be saved before the cycle starts.
@@ -19,10 +21,15 @@ pub fn turns(writers: [Int?]) -> List<Turn> {
   claim is_schedule(result, writers)
   claim every source in 0..writers.size { has_turn(result, source) }
 
+  // The loops are nested, but each source is only ever on one path.
+  claim cost.steps() <= 10 * writers.size + 10
+
   var backward = List<Turn>(), seen = List.filled(writers.size, false), path = List<Int>()
   for start in reverse 0..writers.size {
     // The turns so far are a complete schedule for the sources that have been seen.
     invariant is_schedule(backward.reversed(), writers)
+    invariant backward.size + seen.count(is_seen => not is_seen) == writers.size
+    invariant cost.steps() <= 3 * writers.size - start + 4 * backward.size + 5
 
     spec later = backward.reversed()
 
@@ -35,6 +42,8 @@ pub fn turns(writers: [Int?]) -> List<Turn> {
       invariant every i in 0..writers.size { seen[i] == (has_turn(later, i) or path.has(i)) }
       invariant every i in start + 1..writers.size { seen[i] }
       invariant seen[start] or next == start
+      invariant backward.size + path.size + seen.count(is_seen => not is_seen) == writers.size
+      invariant cost.steps() <= 3 * writers.size - start + 4 * backward.size + 2 * path.size + 5
       decreases seen.count(is_seen => not is_seen)
 
       seen[source] = true
@@ -44,6 +53,7 @@ pub fn turns(writers: [Int?]) -> List<Turn> {
 
     // The path may have run into an earlier one, so its turns come before all of those.
     for at, source in reverse path {
+      invariant cost.steps() <= 3 * writers.size - start + 4 * backward.size + 2 * at + 5
       invariant backward.size == later.size + path.size - at
       invariant every k in 0..later.size { backward[k] == later[later.size - 1 - k] }
       invariant every k in at..path.size {
