@@ -1,0 +1,64 @@
+// Checks that the work of planning grows in line with the batch. The work is counted and not timed,
+// so the speed of the machine makes no difference. test/large.stet limits real time and memory.
+
+import moveplan { Kind, Transfer, plan }
+import runtime
+
+const spare = -1
+
+type Shape = one_cycle | swaps | branching_cycle | chain | tree | one_source | separate
+
+// Where the value that's going to a place comes from, when `size` places are written.
+fn Shape.source(self, to: Int, size: Int) -> Int {
+  match self {
+    :one_cycle => (to + 1) % size
+    :swaps => to ^ 1
+    :branching_cycle => (to + 1) % (size / 2)
+    :chain => to + 1
+    :tree => to / 2
+    :one_source => size
+    :separate => size + to
+  }
+}
+
+fn Shape.batch(self, kind: Kind, size: Int) -> List<Transfer<Int>> {
+  List.filled_by(size, to => Transfer<Int> { kind, from: @source(to, size), to })
+}
+
+fn work_so_far() -> Int {
+  runtime.read(:test_steps) else panic("tests count their steps")
+}
+
+fn work_to_plan(batch: [Transfer<Int>], is_refused: Bool) -> Int {
+  before = work_so_far()
+  if is_refused {
+    expect plan(batch, spare) fails :same_destination(_, _)
+  } else {
+    _ = plan(batch, spare)
+  }
+
+  work_so_far() - before
+}
+
+// Eight times the batch is 8 times the work if that's linear, and up to 64 if it's quadratic.
+fn expect_linear(is_refused: Bool, batch_of_size: fn(Int) -> List<Transfer<Int>>) {
+  small = work_to_plan(batch_of_size(250), is_refused)
+  large = work_to_plan(batch_of_size(2000), is_refused)
+  expect 250 <= small and large <= 9 * small
+}
+
+test "planning takes linear work for a batch of any shape, in either order" {
+  shape = each(Shape.all)
+  kind = each(Kind.all)
+  expect_linear(false, size => shape.batch(kind, size))
+  expect_linear(false, size => shape.batch(kind, size).reversed())
+}
+
+test "repeated transfers take linear work" {
+  shape = each(Shape.all)
+  expect_linear(false, size => shape.batch(:copy, size) + shape.batch(:move, size))
+}
+
+test "a clash at the end of a batch is found with linear work" {
+  expect_linear(true, size => Shape.chain.batch(:move, size) + [Transfer.move(0, size - 1)])
+}
