@@ -53,4 +53,4 @@ These are the claims on `plan` and `order.turns`, and rules.stet defines the ter
 - A batch gets the same steps, or the same Clash, whatever type its places are. That's tried on records, variants, optionals and a type that contains itself.
 - The wording of a Clash's message.
 - The work of planning grows in line with the batch. tests/growth.tests counts it for numbered places in seven shapes, with repeated transfers and with a late clash, and allows nine times the work for eight times the batch.
-- Batches of a million transfers are planned correctly. test/large.stet prints how long they take, but sets no limit.
+- A batch of a million transfers is planned within 20 s of CPU time and 1 GiB. test/large.stet tries six shapes, whose steps it performs, and a cycle each of large numbers, file names, records and variants, whose steps it counts.
