@@ -144,6 +144,7 @@ fn send<Place: Key + Copy>(
       is_sent(old steps, steps, holder, source.copies[..at], :copy)
     }
 
+    // The copies so far have overwritten their own destinations, and nothing else.
     invariant if source.times_sent(holder) == 0 {
       overwrites_only(old steps, steps, source.copies[..at])
     }

@@ -28,6 +28,8 @@ pub fn turns(writers: [Int?]) -> List<Turn> {
   for start in reverse 0..writers.size {
     // The turns so far are a complete schedule for the sources that have been seen.
     invariant is_schedule(backward.reversed(), writers)
+
+    // The work so far is a few steps for each start that's been tried, and each turn that's given.
     invariant backward.size + seen.count(is_seen => not is_seen) == writers.size
     invariant cost.steps() <= 3 * writers.size - start + 4 * backward.size + 5
 
@@ -40,7 +42,6 @@ pub fn turns(writers: [Int?]) -> List<Turn> {
       // Each source on the path is written by the next, and none of them has a turn yet.
       invariant is_path(path, next, writers, later)
       invariant every i in 0..writers.size { seen[i] == (has_turn(later, i) or path.has(i)) }
-      invariant every i in start + 1..writers.size { seen[i] }
       invariant seen[start] or next == start
       invariant backward.size + path.size + seen.count(is_seen => not is_seen) == writers.size
       invariant cost.steps() <= 3 * writers.size - start + 4 * backward.size + 2 * path.size + 5
@@ -53,7 +54,6 @@ pub fn turns(writers: [Int?]) -> List<Turn> {
 
     // The path may have run into an earlier one, so its turns come before all of those.
     for at, source in reverse path {
-      invariant cost.steps() <= 3 * writers.size - start + 4 * backward.size + 2 * at + 5
       invariant backward.size == later.size + path.size - at
       invariant every k in 0..later.size { backward[k] == later[later.size - 1 - k] }
       invariant every k in at..path.size {

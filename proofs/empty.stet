@@ -38,9 +38,6 @@ proof fn overwrites_one_more<Place: Key + Copy>(
   }
 
   prove done.has(next.to) == (done.count_of(next.to) > 0)
-  prove every place: Place {
-    (done + [next.to]).count_of(place) == done.count_of(place) + Int(place == next.to)
-  }
 
   prove every place: Place {
     times_overwritten(steps + [next], place)
@@ -81,8 +78,6 @@ proof fn sending_has_room<Place: Key + Copy>(
   destinations = job.sources[place].copies + [job.sources[place].last]
   prove every to: Place {
     destinations.count_of(to) == Int(goes_to(job.source_of, place, to))
-  } by {
-    prove destinations.count_of(to) == job.sources[place].times_sent(to)
   }
 
   prove overwrites_only(before, after, destinations)
@@ -118,16 +113,6 @@ spec fn Job.has_freed_spare(self, steps: [Transfer<Place>], held: Place?) -> Boo
   }
 }
 
-proof fn saving_finds_spare_free<Place: Key + Copy>(
-  job: Job<Place>,
-  before: [Transfer<Place>],
-  after: [Transfer<Place>],
-  step: Transfer<Place>,
-) {
-  require job.has_freed_spare(before, none), step.to == job.spare, after == before + [step]
-  claim job.has_freed_spare(after, some(step.from))
-}
-
 // No source sends its value to the spare, and the one that's held there is moved out.
 proof fn sending_frees_spare<Place: Key + Copy>(
   job: Job<Place>,
@@ -142,10 +127,6 @@ proof fn sending_frees_spare<Place: Key + Copy>(
 
   destinations = job.sources[place].copies + [job.sources[place].last]
   prove job.sources[place].times_sent(job.spare) == 0
-  prove job.sources[place].times_sent(place) == 0
-  prove destinations.count_of(job.spare) == 0
   prove not destinations.has(job.spare)
-  prove times_written(after, job.spare) == times_written(before, job.spare)
-  prove times_overwritten(after, job.spare) == times_overwritten(before, job.spare)
   prove is_empty(after, job.spare) == (held == some(place) or is_empty(before, job.spare))
 }

@@ -49,9 +49,4 @@ proof fn sending_is_asked_for<Place: Key + Copy>(
   require adds_copies_and(before, after, direct) or adds_copies_and(before, after, from_spare)
 
   claim moves_only_as_asked(after, job.batch, job.spare)
-
-  prove source.times_sent(source.last) > 0
-  prove goes_to(job.source_of, place, source.last)
-  prove direct.kind == :copy or is_asked_for(direct, job.batch, job.spare)
-  prove is_asked_for(from_spare, job.batch, job.spare)
 }

@@ -132,8 +132,6 @@ proof fn sending_is_safe<Place: Key + Copy>(
   destinations = job.sources[place].copies + [job.sources[place].last]
   prove every to: Place {
     destinations.count_of(to) == Int(goes_to(job.source_of, place, to))
-  } by {
-    prove destinations.count_of(to) == job.sources[place].times_sent(to)
   }
 
   prove every to: Place { destinations.has(to) == goes_to(job.source_of, place, to) } by {

@@ -122,8 +122,6 @@ proof fn cycle_can_start<Place: Key + Copy>(
   prove saved is none
   saving_is_safe(job, before, after, job.sent_before(at), job.sources.key_at(last))
   saving_has_room(job, before, after, after[before.size])
-  saving_finds_spare_free(job, before, after, after[before.size])
-  prove job.starts_before(at + 1) == job.starts_before(at) + [at]
 }
 
 // When a source's turn comes, each of its destinations has had its own turn or been saved.
