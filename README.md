@@ -47,10 +47,17 @@ For every batch:
 - Planning always ends, and never panics, unless it runs out of memory.
 - Putting the sources in order and finding their cycles takes work in line with their number. That's one part of planning, and the time for the whole is only tested.
 
-These are the claims on `plan` and `order.turns`, and rules.stet defines the terms of the first. Stet proves them for one type of place at a time. Here that's Int, Text, a record and a variant with fields, which are in proved.stet, and Str and the demo's registers.
+These are the claims on `plan`, whose terms are defined in rules.stet, and a claim on `turns` in order.stet.
+
+### Where the proofs stop
+- Stet proves them for one type of place at a time. Here that's Int, Text, a record and a variant with fields, which are in proved.stet, and Str and the demo's registers. To have a rule proved for your own type, claim it on your function that calls `plan`, as in `claim if succeeds { moveplan.moves_away_first(result, batch) }`.
+- None of those types contains itself. A place of such a type could be nested deeply enough to overflow the stack when it's compared.
+- They take your places to be independent, and each step to be performed in full. Nothing checks either.
+- Work is counted in Stet's model of steps, and not in seconds.
 
 ## What's only tested
 - A batch gets the same steps, or the same Clash, whatever type its places are. That's tried on records, variants, optionals and a type that contains itself.
-- The wording of a Clash's message.
+- Every cycle goes through the spare, even if a copy of one of its values could have served instead.
+- `Transfer.move` and `Transfer.copy` build the transfers that they name, and a Clash's message is worded as it should be.
 - The work of planning grows in line with the batch. tests/growth.tests counts it for numbered places in seven shapes, with repeated transfers and with a late clash, and allows nine times the work for eight times the batch.
 - A batch of a million transfers is planned within 20 s of CPU time and 1 GiB. test/large.stet tries six shapes, whose steps it performs, and a cycle each of large numbers, file names, records and variants, whose steps it counts.
