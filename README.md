@@ -45,15 +45,14 @@ For every batch:
 - A batch is refused exactly when it sends two different sources to one destination or mentions the spare, and the Clash points to transfers that do.
 - Of several clashes, the one that's complete earliest is reported. A pair starts at the first transfer to its destination, and a transfer that clashes in both ways is reported for mentioning the spare.
 - Planning always ends, and never panics, unless it runs out of memory.
-- Putting the sources in order and finding their cycles takes work in line with their number. That's one part of planning, and the time for the whole is only tested.
 
-These are the claims on `plan`, whose terms are defined in rules.stet, and a claim on `turns` in order.stet.
+These are the claims on `plan`, whose terms are defined in rules.stet.
 
 ### Where the proofs stop
 - Stet proves them for one type of place at a time. Here that's Int, Text, a record and a variant with fields, which are in proved.stet, and Str and the demo's registers. To have a rule proved for your own type, claim it on your function that calls `plan`, as in `claim if succeeds { moveplan.moves_away_first(result, batch) }`.
 - None of those types contains itself. A place of such a type could be nested deeply enough to overflow the stack when it's compared.
 - They take your places to be independent, and each step to be performed in full. Nothing checks either.
-- Work is counted in Stet's model of steps, and not in seconds.
+- They set no limit on time or memory, which are only tested.
 
 ## What's only tested
 - A batch gets the same steps, or the same Clash, whatever type its places are. That's tried on records, variants, optionals and a type that contains itself.

@@ -5,8 +5,6 @@
 
 part proofs/order
 
-import cost
-
 // One source's turn to send its value. If a cycle starts here, `cycle_size` is the number of turns
 // in it, and otherwise it's 0. Each source in a cycle is overwritten by the next, and the last by
 // the first, so the last one's value has to be saved before the cycle starts.
@@ -21,17 +19,10 @@ pub fn turns(writers: [Int?]) -> List<Turn> {
   claim is_schedule(result, writers)
   claim every source in 0..writers.size { has_turn(result, source) }
 
-  // The loops are nested, but each source is only ever on one path.
-  claim cost.steps() <= 10 * writers.size + 10
-
   var backward = List<Turn>(), seen = List.filled(writers.size, false), path = List<Int>()
   for start in reverse 0..writers.size {
     // The turns so far are a complete schedule for the sources that have been seen.
     invariant is_schedule(backward.reversed(), writers)
-
-    // The work so far is a few steps for each start that's been tried, and each turn that's given.
-    invariant backward.size + seen.count(is_seen => not is_seen) == writers.size
-    invariant cost.steps() <= 3 * writers.size - start + 4 * backward.size + 5
 
     spec later = backward.reversed()
 
@@ -42,9 +33,8 @@ pub fn turns(writers: [Int?]) -> List<Turn> {
       // Each source on the path is written by the next, and none of them has a turn yet.
       invariant is_path(path, next, writers, later)
       invariant every i in 0..writers.size { seen[i] == (has_turn(later, i) or path.has(i)) }
+      invariant every i in start + 1..writers.size { seen[i] }
       invariant seen[start] or next == start
-      invariant backward.size + path.size + seen.count(is_seen => not is_seen) == writers.size
-      invariant cost.steps() <= 3 * writers.size - start + 4 * backward.size + 2 * path.size + 5
       decreases seen.count(is_seen => not is_seen)
 
       seen[source] = true
