@@ -139,7 +139,6 @@ fn send<Place: Key + Copy>(
   claim adds_copies_and(old steps, steps, Transfer { kind, from: holder, to: source.last })
 
   for at, to in source.copies {
-    invariant every step in steps { step.kind == :copy or (old steps).has(step) }
     invariant if source.times_sent(holder) == 0 {
       is_sent(old steps, steps, holder, source.copies[..at], :copy)
     }

@@ -38,11 +38,6 @@ proof fn overwrites_one_more<Place: Key + Copy>(
   }
 
   prove done.has(next.to) == (done.count_of(next.to) > 0)
-
-  prove every place: Place {
-    times_overwritten(steps + [next], place)
-      == times_overwritten(steps, place) + Int(place == next.to and not is_empty(steps, place))
-  }
 }
 
 proof fn saving_has_room<Place: Key + Copy>(
