@@ -36,6 +36,12 @@ test "a source is copied before it's moved, even if the copy has to wait" {
   expect planned(batch) == "c>d a+c a>b"
 }
 
+test "each copy is read from the source, and not from an earlier copy" {
+  batch = [Transfer.copy("a", "b"), Transfer.copy("a", "c"), Transfer.move("a", "d")]
+  expect planned(batch) == "a+b a+c a>d"
+  expect planned([batch[0], batch[1], batch[2], Transfer.move("d", "a")]) == "a>t d>a t+b t+c t>d"
+}
+
 test "a value in a cycle can also go to places outside it" {
   batch = [Transfer.copy("a", "b"), Transfer.move("b", "a"), Transfer.move("a", "c")]
   expect planned(batch) == "a>t b>a t+b t>c"

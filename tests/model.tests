@@ -69,8 +69,11 @@ fn check_plan(batch: [Transfer<Int>]) {
   }
 
   for at, step in steps {
-    // A move out of one of the user's places goes where they asked, or to the spare.
-    if step.kind == :move and step.from != spare and step.to != spare { expect batch.has(step) }
+    // A step between two of the user's places is one that they asked for. It may be a copy where
+    // they asked for a move, but never the other way around.
+    if step.from != spare and step.to != spare {
+      expect batch.has(step) or batch.has(Transfer.move(step.from, step.to))
+    }
 
     // A place is moved away before it's written to, so a rename never has to replace a file that's
     // itself being renamed.
