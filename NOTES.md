@@ -10,7 +10,7 @@
 3. The spare is used only to break a cycle, and a cycle costs at most one extra step. Otherwise there's one step for each destination that changes.
 4. The spare's old contents are never read, and it holds nothing needed at the end. Once it's been used, it's emptied before it's used again, and before the plan ends.
 5. A batch is refused exactly when it sends two different sources to one destination or mentions the spare, and the refusal points to transfers that really do so.
-6. A move between two of the caller's places is one that the batch asked for, and a place that the batch moves away is empty when it's written to.
+6. A step between two of the caller's places is one that the batch asked for, though a move may become a copy. A place that the batch moves away is empty when it's written to.
 7. Planning takes time and memory in line with the batch, whatever its shape.
 
 ## Other rules

@@ -40,6 +40,7 @@ For every batch:
 - After the steps, each destination holds what its source held at the start. Apart from the spare, any other place is empty if it was moved, and otherwise is as it was. If you perform every step as a copy, the same holds, except that nothing is emptied.
 - No step reads a place that has been emptied, or the spare's old contents. The spare ends up with none of the batch's values, unless you perform moves as copies.
 - One step writes to each destination that has a source other than itself. Every other step saves a place that's in a cycle to the spare, and there's at most one of those for each cycle.
+- A step between two of your places has the source and the destination of one of the batch's transfers. So a copy is never read from another copy, unless that's in the spare.
 - A move between two of your places is one that the batch asked for, and the last that it asked for from that source. The same goes for a move that's made in two steps, by way of the spare.
 - A place that the batch moves away is empty by the time that it's written to. The spare is empty again before each cycle after the first is saved to it, and at the end if it was used. Neither holds if you perform moves as copies.
 - A batch is refused exactly when it sends two different sources to one destination or mentions the spare, and the Clash points to transfers that do.

@@ -61,6 +61,7 @@ pub fn plan<Place: Key + Copy>(batch: [Transfer<Place>], spare: Place) -> List<T
 
   claim if succeeds { writes_each_change_once(result, batch, spare) }
   claim if succeeds { breaks_only_cycles(saved_places(result, spare), batch) }
+  claim if succeeds { keeps_to_batch(result, batch, spare) }
   claim if succeeds { moves_only_as_asked(result, batch, spare) }
   claim if succeeds { moves_away_first(result, batch) }
   claim if succeeds { empties_spare(result, spare) }
@@ -79,6 +80,7 @@ pub fn plan<Place: Key + Copy>(batch: [Transfer<Place>], spare: Place) -> List<T
   var steps = List<Transfer<Place>>(), saved: Int? = none
   for at, turn in turns {
     invariant job.has_reached(steps, at, at, saved)
+    invariant keeps_to_batch(steps, batch, spare)
     invariant moves_only_as_asked(steps, batch, spare)
 
     spec unsaved = steps
@@ -103,6 +105,7 @@ pub fn plan<Place: Key + Copy>(batch: [Transfer<Place>], spare: Place) -> List<T
       proof turn_is_safe(job, unsent, steps, at, saved)
     }
 
+    proof sending_keeps_to_batch(job, unsent, steps, turn.source)
     proof sending_is_asked_for(job, unsent, steps, turn.source)
   }
 
@@ -136,6 +139,7 @@ fn send<Place: Key + Copy>(
     overwrites_only(old steps, steps, source.copies + [source.last])
   }
 
+  claim adds_only_from(old steps, steps, holder, source)
   claim adds_copies_and(old steps, steps, Transfer { kind, from: holder, to: source.last })
 
   for at, to in source.copies {

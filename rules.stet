@@ -136,6 +136,19 @@ pub spec fn is_moved<Place: Key>(batch: [Transfer<Place>], place: Place) -> Bool
   any transfer in batch { transfer.kind == :move and transfer.from == place }
 }
 
+// Whether each step that leaves out the spare has the source and the destination of a transfer.
+pub spec fn keeps_to_batch<Place: Key>(
+  steps: [Transfer<Place>],
+  batch: [Transfer<Place>],
+  spare: Place,
+) -> Bool {
+  every step in steps {
+    step.from == spare
+      or step.to == spare
+      or any transfer in batch { transfer.from == step.from and transfer.to == step.to }
+  }
+}
+
 // Whether each move is the last that the batch asks for from its source, or is half of that move by
 // way of the spare. The spare is also emptied by a move when its value is only to be copied.
 pub spec fn moves_only_as_asked<Place: Key + Copy>(

@@ -1,4 +1,4 @@
-// The lemmas behind the claim that `plan` only makes the moves that were asked for.
+// The lemmas behind the claims that `plan` only makes the moves and copies that were asked for.
 
 part of moveplan
 
@@ -49,4 +49,42 @@ proof fn sending_is_asked_for<Place: Key + Copy>(
   require adds_copies_and(before, after, direct) or adds_copies_and(before, after, from_spare)
 
   claim moves_only_as_asked(after, job.batch, job.spare)
+}
+
+// Whether each step that `after` adds to `before` goes from `holder` to a destination of `source`.
+spec fn adds_only_from<Place: Key>(
+  before: [Transfer<Place>],
+  after: [Transfer<Place>],
+  holder: Place,
+  source: Source<Place>,
+) -> Bool {
+  every step in after {
+    before.has(step)
+      or (step.from == holder and (step.to == source.last or source.copies.has(step.to)))
+  }
+}
+
+proof fn sending_keeps_to_batch<Place: Key + Copy>(
+  job: Job<Place>,
+  before: [Transfer<Place>],
+  after: [Transfer<Place>],
+  position: Int,
+) {
+  require job.has_batch(), job.is_grouped(), 0 <= position < job.sources.size
+
+  spec place = job.sources.key_at(position)
+  spec source = job.sources.value_at(position)
+
+  require keeps_to_batch(before, job.batch, job.spare)
+  require adds_only_from(before, after, place, source)
+    or adds_only_from(before, after, job.spare, source)
+
+  claim keeps_to_batch(after, job.batch, job.spare)
+
+  prove every to: Place {
+    if to == source.last or source.copies.has(to) { goes_to(job.source_of, place, to) }
+  } by {
+    prove source.copies.has(to) == (source.copies.count_of(to) > 0)
+    prove source.times_sent(to) == Int(goes_to(job.source_of, place, to))
+  }
 }
