@@ -45,13 +45,12 @@ For every batch:
 - A place that the batch moves away is empty by the time that it's written to. The spare is empty again before each cycle after the first is saved to it, and at the end if it was used. Neither holds if you perform moves as copies.
 - A batch is refused exactly when it sends two different sources to one destination or mentions the spare, and the Clash points to transfers that do.
 - Of several clashes, the one that's complete earliest is reported. A pair starts at the first transfer to its destination, and a transfer that clashes in both ways is reported for mentioning the spare.
-- Planning always ends, and never panics, unless it runs out of memory.
+- Planning always ends, and never panics, unless it runs out of memory, or a place is nested so deeply that comparing or hashing it overflows the stack. That takes a type that contains itself.
 
 These are the claims on `plan`, whose terms are defined in rules.stet.
 
 ### Where the proofs stop
-- Stet proves them for one type of place at a time. Here that's Int, Text, a record and a variant with fields, which are in proved.stet, and Str and the demo's registers. To have a rule proved for your own type, claim it on your function that calls `plan`, as in `claim if succeeds { moveplan.moves_away_first(result, batch) }`.
-- None of those types contains itself. A place of such a type could be nested deeply enough to overflow the stack when it's compared.
+- Stet proves them for one type of place at a time. Here that's Int, Text, a record, a variant with fields and a type that contains itself, which are in proved.stet, and Str and the demo's registers. To have a rule proved for your own type, claim it on your function that calls `plan`, as in `claim if succeeds { moveplan.moves_away_first(result, batch) }`.
 - They take your places to be independent, and each step to be performed in full. Nothing checks either.
 - They set no limit on time or memory, which are only tested.
 

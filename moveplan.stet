@@ -47,7 +47,10 @@ Clash is Shown {
 pub fn plan<Place: Key + Copy>(batch: [Transfer<Place>], spare: Place) -> List<Transfer<Place>>
     fails Clash {
   claim terminates
-  claim never panics
+
+  // The exception is only needed for a type that contains itself, such as Access in proved.stet.
+  claim never panics except ["deep values"]
+
   claim succeeds == is_allowed(batch, spare)
   claim if fails Clash(clash) { is_real(clash, batch, spare) }
   claim if fails Clash(clash) { is_earliest(clash, batch, spare) }

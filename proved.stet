@@ -10,18 +10,34 @@ pub data File { folder: List<Text>, name: Text, version: Int? }
 // A variant whose cases have fields.
 pub type Location = accumulator | register(u8) | stack(Int, u8) | global(Text)
 
+// A type that contains itself. It's the only one here whose places can be too deep to compare, and
+// so the only one whose plan may panic.
+pub type Access = variable(Text) | field(Access, Text)
+
 pub fn plan_numbers(batch: [Transfer<Int>], spare: Int) -> List<Transfer<Int>> {
+  claim never panics
+
   plan(batch, spare)
 }
 
 pub fn plan_names(batch: [Transfer<Text>], spare: Text) -> List<Transfer<Text>> {
+  claim never panics
+
   plan(batch, spare)
 }
 
 pub fn plan_files(batch: [Transfer<File>], spare: File) -> List<Transfer<File>> {
+  claim never panics
+
   plan(batch, spare)
 }
 
 pub fn plan_locations(batch: [Transfer<Location>], spare: Location) -> List<Transfer<Location>> {
+  claim never panics
+
+  plan(batch, spare)
+}
+
+pub fn plan_accesses(batch: [Transfer<Access>], spare: Access) -> List<Transfer<Access>> {
   plan(batch, spare)
 }
