@@ -2,7 +2,8 @@
 
 ## Open questions
 - **Does a rename or a move empty its source?** SPEC.md gives the outcome only as reading every source and then writing every destination. We take a rename and a move to be one thing, which leaves its source empty unless the batch also writes to that place. A caller whose places can't be emptied, such as registers, may perform every step as a copy, and gets SPEC.md's outcome to the letter.
-- **What is a "comparable" type?** We take it to be any type that can be a Map's key, so that planning takes linear time. That leaves out floats, `Path` and records with their own test for `==`.
+- **What is a "comparable" type?** We take it to be any type that can be a Map's key, so that planning takes linear time. That leaves out some types that have `==`: floats, Urls, Maps, Sets, records with their own test, such as a name that ignores case, and whatever holds one of those. `Path` has no `==` at all. The compiler refuses them, and a caller has to plan over keys instead. The alternatives are a second function that takes a key for each place, or one that needs only `==` and takes quadratic time.
+- **Should a rename that only changes a name's spelling take a step?** On a disk that ignores case, `a.JPG` and `a.jpg` are one place, so the caller has to give them one spelling. Renaming one to the other is then a transfer to itself, which takes no step, and the caller has to do it. The alternative is to return such a transfer as a step, which a compiler would have to leave out.
 
 ## Rules that must always hold
 1. After the steps, every destination holds what its source held at the start. No value is overwritten while it's still needed.

@@ -28,8 +28,9 @@ demo/main.stet also shuffles registers, and explains a refusal.
 | `:same_destination(i, j)` | A Clash: `batch[i]` and `batch[j]` send different sources to one destination. |
 | `:mentions_spare(i)` | A Clash: `batch[i]` has the spare as its source or its destination. |
 
-- A place is any type that can be a Map's key and be copied, such as text, a number or your own variant or record.
+- A place is any type that can be a Map's key and be copied, such as text, an integer or your own variant or record. For a Path, a float or a record with its own test for `==`, plan over a key for each place, such as its name.
 - **Different names must be independent places.** The planner can't tell that `a` and `./a` are one file, that `a/b` is inside `a`, or that `eax` is part of `rax`. Give each place one spelling first, and mind file systems that ignore case.
+- A transfer from a place to itself takes no step. So if you gave `a.JPG` and `a.jpg` one spelling, the plan won't rename one to the other, and you have to do that yourself.
 - The steps overwrite each destination, and may overwrite the spare. So choose a spare that holds nothing you need.
 - A source with several destinations is copied to all but one, and moved last if the batch moves it. The spare is always emptied by a move.
 - If your places can't be emptied, as with registers, perform every step as a copy.
