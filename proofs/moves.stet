@@ -83,8 +83,5 @@ proof fn sending_keeps_to_batch<Place: Key + Copy>(
 
   prove every to: Place {
     if to == source.last or source.copies.has(to) { goes_to(job.source_of, place, to) }
-  } by {
-    prove source.copies.has(to) == (source.copies.count_of(to) > 0)
-    prove source.times_sent(to) == Int(goes_to(job.source_of, place, to))
   }
 }
