@@ -1,6 +1,6 @@
 // Performs plans on a row of numbered places, and compares them with doing the batch all at once.
 
-import moveplan { Transfer, plan }
+import moveplan { Clash, Problem, Problems, Transfer, plan, plan_checked }
 
 const place_count = 7
 const spare = 0
@@ -88,14 +88,18 @@ fn check_plan(batch: [Transfer<Int>]) {
   }
 }
 
-test "every batch on four places that has one transfer for each destination" {
+fn each_small_batch() -> List<Transfer<Int>> {
   var batch = List<Transfer<Int>>()
   for to in 1..=4 {
     from = each(0..=4)
     if from != spare { batch.push(Transfer { kind: each(:move, :copy), from, to }) }
   }
 
-  check_plan(batch)
+  batch
+}
+
+test "every batch on four places that has one transfer for each destination" {
+  check_plan(each_small_batch())
 }
 
 test "batches with repeated transfers, in any order" (
@@ -133,4 +137,78 @@ test "any batch is planned, or else refused for its earliest clash" (
   }
 
   check_plan(batch)
+}
+
+fn expected_problems(batch: [Transfer<Int>], held: [Int]) -> List<Problem> {
+  var problems = List<Problem>()
+  for at, transfer in batch {
+    if not held.has(transfer.from) and batch[..at].all(earlier => earlier.from != transfer.from) {
+      problems.push(:missing_source(at))
+    }
+
+    is_lost = held.has(transfer.to) and batch.all(other => other.from != transfer.to)
+    if is_lost and batch[..at].all(earlier => earlier.to != transfer.to) {
+      problems.push(:lost_value(at))
+    }
+  }
+
+  if held.has(spare) and cycle_count(batch) > 0 { problems.push(:spare_in_use) }
+  problems
+}
+
+// Each held place starts with its own number as its value.
+fn holding(held: [Int]) -> List<Int?> {
+  List.filled_by(place_count, place => if held.has(place) { some(place) } else { none })
+}
+
+fn keeps_every_value(places: [Int?], held: [Int]) -> Bool { held.all(value => places.has(value)) }
+
+fn check_checked_plan(batch: [Transfer<Int>], held: [Int]) {
+  steps = plan(batch, spare) catch expected {
+    expect plan_checked(batch, spare, held) fails Clash(clash) and clash == expected
+    return
+  }
+
+  problems = expected_problems(batch, held)
+  if not problems.is_empty() {
+    expect plan_checked(batch, spare, held) fails Problems(found) and found.all == problems
+    return
+  }
+
+  expect plan_checked(batch, spare, held) == steps
+
+  var places = holding(held)
+  for step in steps {
+    expect places[step.from] is not none
+    places[step.to] = places[step.from]
+    if step.kind == :move { places[step.from] = none }
+    expect keeps_every_value(places, held)
+  }
+}
+
+test "every batch on four places is checked against every choice of held places" {
+  batch = each_small_batch()
+  for choice in 0..1 << 5 {
+    check_checked_plan(batch, [0, 1, 2, 3, 4].filter(place => ((choice >> place) & 1) == 1))
+  }
+}
+
+test "batches with repeated transfers are checked against any held places" (
+  source_of: [OrdinaryPlace; place_count],
+  picks: List<(moveplan.Kind, OrdinaryPlace)>,
+  held: List<AnyPlace>,
+) {
+  batch = picks.map(((kind, to)) => Transfer<Int> { kind, from: source_of[to], to })
+  check_checked_plan(batch, held.map(place => Int(place)))
+
+  // Most of those are refused, so also try holding just the sources, which is always accepted.
+  check_checked_plan(batch, batch.map(transfer => transfer.from))
+}
+
+test "a checked plan is refused for the same clash as a plain one" (
+  picks: List<(moveplan.Kind, AnyPlace, AnyPlace)>,
+  held: List<AnyPlace>,
+) {
+  batch = picks.map(((kind, from, to)) => Transfer<Int> { kind, from, to })
+  check_checked_plan(batch, held.map(place => Int(place)))
 }
