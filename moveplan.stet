@@ -3,7 +3,7 @@
 
 pub module
 
-part checked, rules, proofs/plan, proofs/places, proofs/cycles, proofs/moves, proofs/empty
+part checked, back, rules, proofs/plan, proofs/places, proofs/cycles, proofs/moves, proofs/empty
 
 import ./order { Turn }
 import ./sources { Source, ends_with_moves, goes_to, group, has_kinds, is_grouped, lists_sources }

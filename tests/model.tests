@@ -1,6 +1,6 @@
 // Performs plans on a row of numbered places, and compares them with doing the batch all at once.
 
-import moveplan { Clash, Problem, Problems, Transfer, plan, plan_checked }
+import moveplan { Clash, Problem, Problems, Transfer, plan, plan_checked, way_back }
 
 const place_count = 7
 const spare = 0
@@ -178,12 +178,44 @@ fn check_checked_plan(batch: [Transfer<Int>], held: [Int]) {
   expect plan_checked(batch, spare, held) == steps
 
   var places = holding(held)
-  for step in steps {
+  for at, step in steps {
+    check_way_back(steps, at, places, held)
     expect places[step.from] is not none
     places[step.to] = places[step.from]
     if step.kind == :move { places[step.from] = none }
     expect keeps_every_value(places, held)
   }
+
+  check_way_back(steps, steps.size, places, held)
+}
+
+fn was_changed(done: [Transfer<Int>], place: Int) -> Bool {
+  done.any(step => step.to == place or (step.kind == :move and step.from == place))
+}
+
+// `reached` is what the places hold after the steps that were done.
+fn check_way_back(steps: [Transfer<Int>], done: Int, reached: [Int?], held: [Int]) {
+  back = way_back(steps, done)
+  expect back.size <= done
+
+  var places = copy reached
+  for step in back {
+    match step {
+      :move(from, to) => {
+        expect places[from] is not none and places[to] is none
+        expect was_changed(steps[..done], from) and was_changed(steps[..done], to)
+        places.swap(from, to)
+      }
+      :remove(place) => {
+        expect places[place] is not none and was_changed(steps[..done], place)
+        places[place] = none
+      }
+    }
+
+    expect keeps_every_value(places, held)
+  }
+
+  expect places == holding(held)
 }
 
 test "every batch on four places is checked against every choice of held places" {
@@ -211,4 +243,11 @@ test "a checked plan is refused for the same clash as a plain one" (
 ) {
   batch = picks.map(((kind, from, to)) => Transfer<Int> { kind, from, to })
   check_checked_plan(batch, held.map(place => Int(place)))
+}
+
+test "there's a way back from any steps at all, for each count that's in range" (
+  picks: List<(moveplan.Kind, AnyPlace, AnyPlace)>,
+) {
+  steps = picks.map(((kind, from, to)) => Transfer<Int> { kind, from, to })
+  for done in 0..=steps.size { expect way_back(steps, done).size <= done }
 }

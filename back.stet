@@ -1,0 +1,40 @@
+// Works out how to undo some or all of a checked plan's steps.
+
+part of moveplan
+
+// One step of a way back. It's never a copy, and never replaces a value.
+pub type StepBack<Place> =
+  | move(Place, Place)  // Moves the value in the first place to the second.
+  | remove(Place)       // Empties a place whose value is also held elsewhere.
+
+// The number of steps that were said to be done is below zero, or more than the plan has.
+pub data BadCount { done: Int, step_count: Int }
+
+BadCount is Shown {
+  fn text(self) -> Text {
+    "can't undo {@done} of {@step_count.with_noun("step", "steps")}"
+  }
+}
+
+// Returns the steps that put every place back as it started, once the first `done` of these steps
+// have been performed. That's only promised for steps from `plan_checked`.
+pub fn way_back<Place: Key + Copy>(steps: [Transfer<Place>], done: Int) -> List<StepBack<Place>>
+    fails BadCount {
+  if done < 0 or done > steps.size { fail BadCount { done, step_count: steps.size } }
+
+  // `emptied` has the places that the steps back have emptied, and haven't filled again.
+  var back = List<StepBack<Place>>(), emptied = Set<Place>()
+  for step in reverse steps[..done] {
+    // If a copy's source was overwritten later, its value has to come back from the copy.
+    was_overwritten = emptied.swap_remove(step.from)
+    if step.kind == :move or was_overwritten {
+      back.push(:move(step.to, step.from))
+    } else {
+      back.push(:remove(step.to))
+    }
+
+    emptied.add(step.to)
+  }
+
+  back
+}

@@ -1,0 +1,67 @@
+// Examples of undoing a checked plan. The spare is "t".
+
+import json { Json }
+import moveplan { BadCount, StepBack, Transfer, plan_checked, way_back }
+
+// Writes out the way back from a batch whose sources are held, with > for a move and - for removal.
+fn undone(batch: [Transfer<Str>], done: Int) -> Text {
+  steps = plan_checked(batch, "t", batch.map(transfer => transfer.from))
+  way_back(steps, done).map(written).join(" ")
+}
+
+fn written(step: StepBack<Str>) -> Text {
+  match step {
+    :move(from, to) => "{from}>{to}"
+    :remove(place) => "-{place}"
+  }
+}
+
+test "moves are undone from the last that was done" {
+  batch = [Transfer.move("1", "2"), Transfer.move("2", "3")]
+  expect undone(batch, 0) == ""
+  expect undone(batch, 1) == "3>2"
+  expect undone(batch, 2) == "2>1 3>2"
+}
+
+test "a count below zero or above the number of steps is refused" {
+  count = each(-1, 3, Int.min_value(), Int.max_value())
+  expect way_back([Transfer.move(2, 3), Transfer.move(1, 2)], count) fails BadCount(bad)
+    and bad == BadCount { done: count, step_count: 2 }
+}
+
+expect "{BadCount { done: 3, step_count: 2 }}" == "can't undo 3 of 2 steps"
+
+test "a swap is undone by way of the spare" {
+  batch = [Transfer.move("a", "b"), Transfer.move("b", "a")]
+  expect undone(batch, 1) == "t>a"
+  expect undone(batch, 2) == "a>b t>a"
+  expect undone(batch, 3) == "b>t a>b t>a"
+}
+
+test "a copy is removed, unless its source has been overwritten" {
+  batch = [Transfer.copy("a", "b"), Transfer.move("c", "a")]
+  expect undone(batch, 1) == "-b"
+  expect undone(batch, 2) == "a>c b>a"
+}
+
+test "a swap by copies is undone without copying" {
+  batch = [Transfer.copy("a", "b"), Transfer.copy("b", "a")]
+  expect undone(batch, 1) == "-t"
+  expect undone(batch, 2) == "-a t>a"
+  expect undone(batch, 3) == "b>t a>b t>a"
+}
+
+test "only one of several copies goes back to a source that was overwritten" {
+  batch = [Transfer.copy("a", "b"), Transfer.copy("a", "c"), Transfer.copy("d", "a")]
+  expect undone(batch, 3) == "-a b>a -c"
+}
+
+data Journal { steps: List<Transfer<Text>>, done: Int }
+Journal is Json
+
+test "steps that were saved can be undone another day" {
+  batch = [Transfer<Text>.copy("a", "b"), Transfer<Text>.move("c", "a")]
+  saved = json.encode(Journal { steps: plan_checked(batch, "t", ["a", "c"]), done: 2 })
+  journal = json.decode<Journal>(saved)
+  expect way_back(journal.steps, journal.done) == [:move("a", "c"), :move("b", "a")]
+}
