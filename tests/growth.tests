@@ -1,7 +1,7 @@
 // Checks that the work of planning grows in line with the batch. The work is counted and not timed,
 // so the speed of the machine makes no difference. test/large.stet limits real time and memory.
 
-import moveplan { Kind, Transfer, plan }
+import moveplan { Kind, Problems, Transfer, plan, plan_checked, way_back }
 import runtime
 
 const spare = -1
@@ -41,10 +41,14 @@ fn work_to_plan(batch: [Transfer<Int>], is_refused: Bool) -> Int {
 }
 
 // Eight times the batch is 8 times the work if that's linear, and up to 64 if it's quadratic.
-fn expect_linear(is_refused: Bool, batch_of_size: fn(Int) -> List<Transfer<Int>>) {
-  small = work_to_plan(batch_of_size(250), is_refused)
-  large = work_to_plan(batch_of_size(2000), is_refused)
+fn expect_linear_work(work_for_size: fn(Int) -> Int) {
+  small = work_for_size(250)
+  large = work_for_size(2000)
   expect 250 <= small and large <= 9 * small
+}
+
+fn expect_linear(is_refused: Bool, batch_of_size: fn(Int) -> List<Transfer<Int>>) {
+  expect_linear_work(size => work_to_plan(batch_of_size(size), is_refused))
 }
 
 test "planning takes linear work for a batch of any shape, in either order" {
@@ -61,4 +65,44 @@ test "repeated transfers take linear work" {
 
 test "a clash at the end of a batch is found with linear work" {
   expect_linear(true, size => Shape.chain.batch(:move, size) + [Transfer.move(0, size - 1)])
+}
+
+fn sources(batch: [Transfer<Int>]) -> List<Int> { batch.map(transfer => transfer.from) }
+
+fn work_to_check(batch: [Transfer<Int>], held: [Int], is_refused: Bool) -> Int {
+  before = work_so_far()
+  if is_refused {
+    expect plan_checked(batch, spare, held) fails Problems(_)
+  } else {
+    _ = plan_checked(batch, spare, held)
+  }
+
+  work_so_far() - before
+}
+
+test "checking takes linear work for a batch of any shape" {
+  shape = each(Shape.all)
+  expect_linear_work(size => {
+    batch = shape.batch(:move, size)
+    work_to_check(batch, sources(batch), false)
+  })
+}
+
+test "a missing source and a lost value at every transfer take linear work" {
+  expect_linear_work(size => {
+    batch = Shape.separate.batch(:move, size)
+    work_to_check(batch + batch, batch.map(transfer => transfer.to), true)
+  })
+}
+
+test "the way back takes linear work for a batch of any shape" {
+  shape = each(Shape.all)
+  kind = each(Kind.all)
+  expect_linear_work(size => {
+    batch = shape.batch(kind, size)
+    steps = plan_checked(batch, spare, sources(batch))
+    before = work_so_far()
+    _ = way_back(steps, steps.size)
+    work_so_far() - before
+  })
 }

@@ -1,7 +1,7 @@
 // Plans over a user's own types of place. Only whether two places are equal should matter, so the
 // answer has to be the one for numbered places, which tests/model.tests checks.
 
-import moveplan { Clash, Kind, Transfer, plan }
+import moveplan { Clash, Kind, Problems, StepBack, Transfer, plan, plan_checked, way_back }
 
 const place_count = 7
 
@@ -90,4 +90,45 @@ test "a batch is refused for the same clash whatever its places are" (
   picks: List<(Kind, AnyPlace, AnyPlace)>,
 ) {
   check_each_type(picks.map(((kind, from, to)) => Transfer<Int> { kind, from, to }))
+}
+
+fn named_back<Place: Key + Copy + Owned>(step: StepBack<Int>, names: [Place]) -> StepBack<Place> {
+  match step {
+    :move(from, to) => :move(names[from], names[to])
+    :remove(place) => :remove(names[place])
+  }
+}
+
+fn check_checked_names<Place: Key + Copy + Owned>(
+  batch: [Transfer<Int>],
+  held: [Int],
+  names: [Place],
+) {
+  held_names = held.map(place => names[place])
+  steps = plan_checked(batch, 0, held) catch Problems(expected) {
+    expect plan_checked(named(batch, names), names[0], held_names) fails Problems(found)
+      and found == expected
+
+    return
+  }
+
+  expect plan_checked(named(batch, names), names[0], held_names) == named(steps, names)
+  for done in 0..=steps.size {
+    expect way_back(named(steps, names), done)
+      == way_back(steps, done).map(step => named_back(step, names))
+  }
+}
+
+test "a batch gets the same problems, or the same way back, whatever its places are" (
+  source_of: [OrdinaryPlace; place_count],
+  picks: List<(Kind, OrdinaryPlace)>,
+  any_places: List<AnyPlace>,
+) {
+  batch = picks.map(((kind, to)) => Transfer<Int> { kind, from: source_of[to], to })
+  for held in [any_places.map(place => Int(place)), batch.map(transfer => transfer.from)] {
+    check_checked_names(batch, held, files)
+    check_checked_names(batch, held, locations)
+    check_checked_names(batch, held, optionals)
+    check_checked_names(batch, held, accesses())
+  }
 }

@@ -1,0 +1,65 @@
+// Checks batches of a million transfers, and performs their steps and their ways back. An answer
+// that goes over a limit is stopped, and the script fails.
+
+import moveplan { Kind, Problem, Problems, Transfer, plan_checked, way_back }
+import tasks
+
+const size = 1_000_000
+const spare = size
+const limits = tasks.Limits { cpu: :total(10s), memory: 1 << 30 }
+
+data WrongAnswer { name: Text }
+
+fn within_limits<Answer: Copy + Owned, E: Copy>(name: Str, work: fn() -> Answer fails E) -> Answer {
+  started = Clock.monotonic()
+  answer = tasks.isolated(limits, () => work())
+  Console.print("{name}: {(Clock.monotonic() - started).ms()} ms")
+  answer
+}
+
+// Every place but the spare is held, and `next` says where its value goes.
+fn check(shape: Str, kind: Kind, step_count: Int, next: fn(Int) -> Int) {
+  batch = List.filled_by(size, from => Transfer { kind, from, to: next(from) })
+  held = List.filled_by(size, place => place)
+  steps = within_limits(shape, () => plan_checked(batch, spare, held))
+  if steps.size != step_count { fail WrongAnswer { name: shape } }
+
+  for done in [size / 2, steps.size] { check_way_back("{shape}, back from {done}", steps, done) }
+}
+
+fn check_way_back(name: Str, steps: [Transfer<Int>], done: Int) {
+  start = List.filled_by(size + 1, place => if place == spare { none } else { some(place) })
+  var places = copy start
+  for step in steps[..done] {
+    places[step.to] = places[step.from]
+    if step.kind == :move { places[step.from] = none }
+  }
+
+  for step in within_limits(name, () => way_back(steps, done)) {
+    match step {
+      :move(from, to) => places[to] = places[from].take()
+      :remove(place) => places[place] = none
+    }
+  }
+
+  if places != start { fail WrongAnswer { name } }
+}
+
+fn problems_if_nothing_is_held(batch: [Transfer<Int>]) -> List<Problem> {
+  _ = plan_checked(batch, spare, []) catch Problems(problems) { return problems.all }
+  []
+}
+
+fn check_refusal() {
+  name = "a million missing sources"
+  batch = List.filled_by(size, from => Transfer.move(from, (from + 1) % size))
+  problems = within_limits(name, () => problems_if_nothing_is_held(batch))
+  if problems != List.filled_by(size, Problem.missing_source) { fail WrongAnswer { name } }
+}
+
+fn main() {
+  check("one cycle", :move, size + 1, from => (from + 1) % size)
+  check("one cycle of copies", :copy, size + 1, from => (from + 1) % size)
+  check("swaps", :move, size + size / 2, from => from ^ 1)
+  check_refusal()
+}
