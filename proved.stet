@@ -1,8 +1,8 @@
-// A generic function is only proved for the types that it's given. These calls have the claims of
-// `plan` proved for the kinds of place that a user would choose. demo/main.stet adds Str, and a
-// variant without fields.
+// A generic function is only proved for the types that it's given. These calls have the package's
+// claims proved for the kinds of place that a user would choose. demo/main.stet adds Str, and for
+// `plan` a variant without fields.
 
-import ./moveplan { Transfer, plan }
+import ./moveplan { Transfer, plan, plan_checked }
 
 // A record that owns memory.
 pub data File { folder: List<Text>, name: Text, version: Int? }
@@ -40,4 +40,40 @@ pub fn plan_locations(batch: [Transfer<Location>], spare: Location) -> List<Tran
 
 pub fn plan_accesses(batch: [Transfer<Access>], spare: Access) -> List<Transfer<Access>> {
   plan(batch, spare)
+}
+
+pub fn check_numbers(batch: [Transfer<Int>], spare: Int, held: [Int]) -> List<Transfer<Int>> {
+  claim never panics
+
+  plan_checked(batch, spare, held)
+}
+
+pub fn check_names(batch: [Transfer<Text>], spare: Text, held: [Text]) -> List<Transfer<Text>> {
+  claim never panics
+
+  plan_checked(batch, spare, held)
+}
+
+pub fn check_files(batch: [Transfer<File>], spare: File, held: [File]) -> List<Transfer<File>> {
+  claim never panics
+
+  plan_checked(batch, spare, held)
+}
+
+pub fn check_locations(
+  batch: [Transfer<Location>],
+  spare: Location,
+  held: [Location],
+) -> List<Transfer<Location>> {
+  claim never panics
+
+  plan_checked(batch, spare, held)
+}
+
+pub fn check_accesses(
+  batch: [Transfer<Access>],
+  spare: Access,
+  held: [Access],
+) -> List<Transfer<Access>> {
+  plan_checked(batch, spare, held)
 }
