@@ -39,6 +39,8 @@ pub fn plan_checked<Place: Key + Copy>(
 
   claim succeeds == (is_allowed(batch, spare) and has_no_problems(batch, spare, held))
   claim if succeeds { result == plan(batch, spare) }
+  claim if succeeds { loses_nothing(result, held) and is_reversible(result, held) }
+
   claim if fails Clash(clash) {
     is_real(clash, batch, spare) and is_earliest(clash, batch, spare)
   }
@@ -60,6 +62,9 @@ pub fn plan_checked<Place: Key + Copy>(
   proof spare_is_for_cycles(steps, batch, spare)
   if held.has(spare) and steps.any(step => step.to == spare) { problems.push(:spare_in_use) }
   if not problems.is_empty() { fail Problems { all: problems } }
+
+  proof checked_plan_is_reversible(steps, batch, spare, held)
+  proof reversible_steps_lose_nothing(steps, held)
   steps
 }
 

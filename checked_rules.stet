@@ -66,3 +66,45 @@ pub spec fn comes_before(first: Problem, second: Problem) -> Bool {
     (:missing_source(a) | :lost_value(a), :missing_source(b) | :lost_value(b)) => a < b
   }
 }
+
+// What a place holds after these steps, or none if it's empty. Each held place starts with a value
+// of its own, which is named after that place.
+pub spec fn value_after<Place: Key + Copy>(
+  steps: [Transfer<Place>],
+  held: [Place],
+  place: Place,
+) -> Place? {
+  if origin(steps, place, true) is some(first) and held.has(first) { first } else { none }
+}
+
+// Whether everything that was held at the start is still held somewhere after each step.
+pub spec fn loses_nothing<Place: Key + Copy>(steps: [Transfer<Place>], held: [Place]) -> Bool {
+  every done in 0..=steps.size {
+    every value in held {
+      any place: Place { value_after(steps[..done], held, place) == some(value) }
+    }
+  }
+}
+
+// Whether each step sends a value to another place, which is empty or has been copied.
+pub spec fn is_reversible<Place: Key + Copy>(steps: [Transfer<Place>], held: [Place]) -> Bool {
+  every at, step in steps { can_follow(steps[..at], step, held) }
+}
+
+pub spec fn can_follow<Place: Key + Copy>(
+  earlier: [Transfer<Place>],
+  step: Transfer<Place>,
+  held: [Place],
+) -> Bool {
+  step.from != step.to
+    and value_after(earlier, held, step.from) is not none
+    and (value_after(earlier, held, step.to) is none or is_copied(earlier, step.to))
+}
+
+// Whether the last step to touch this place copied its value elsewhere.
+pub spec fn is_copied<Place: Key + Copy>(steps: [Transfer<Place>], place: Place) -> Bool {
+  last = steps.last() else return false
+  if last.to == place { return false }
+  if last.from == place { return last.kind == :copy }
+  is_copied(steps[..steps.size - 1], place)
+}
