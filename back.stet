@@ -20,11 +20,35 @@ BadCount is Shown {
 // have been performed. That's only promised for steps from `plan_checked`.
 pub fn way_back<Place: Key + Copy>(steps: [Transfer<Place>], done: Int) -> List<StepBack<Place>>
     fails BadCount {
+  claim terminates
+  claim never panics except ["deep values"]  // As for `plan`.
+
+  claim succeeds == (0 <= done <= steps.size)
+  claim if succeeds {
+    result.size <= done and keeps_to_changes(result, steps[..done])
+  }
+
+  // `plan_checked` claims that its steps are reversible.
+  claim if succeeds {
+    every held: List<Place> {
+      if is_reversible(steps, held) { undoes(result, steps[..done], held) }
+    }
+  }
+
   if done < 0 or done > steps.size { fail BadCount { done, step_count: steps.size } }
 
   // `emptied` has the places that the steps back have emptied, and haven't filled again.
   var back = List<StepBack<Place>>(), emptied = Set<Place>()
-  for step in reverse steps[..done] {
+  for at, step in reverse steps[..done] {
+    invariant back.size == done - at
+    invariant keeps_to_changes(back, steps[..done])
+    invariant every place in emptied { is_changed(steps[..done], place) }
+    invariant every held: List<Place> {
+      if is_reversible(steps, held) { is_back_at(steps[..done], at, back, emptied, held) }
+    }
+
+    spec (earlier, were_emptied) = (back, emptied)
+
     // If a copy's source was overwritten later, its value has to come back from the copy.
     was_overwritten = emptied.swap_remove(step.from)
     if step.kind == :move or was_overwritten {
@@ -34,6 +58,13 @@ pub fn way_back<Place: Key + Copy>(steps: [Transfer<Place>], done: Int) -> List<
     }
 
     emptied.add(step.to)
+    prove back == earlier + [back[earlier.size]]
+    prove every held: List<Place> {
+      if is_reversible(steps, held) { is_back_at(steps[..done], at, back, emptied, held) }
+    } by {
+      prefix_is_reversible(steps, done, held)
+      step_is_undone(steps[..done], at, earlier, back[earlier.size], were_emptied, emptied, held)
+    }
   }
 
   back

@@ -5,7 +5,7 @@ pub module
 
 part checked, back, rules, checked_rules
 part proofs/plan, proofs/places, proofs/cycles, proofs/moves, proofs/empty
-part proofs/spare, proofs/problems, proofs/reversible
+part proofs/spare, proofs/problems, proofs/reversible, proofs/back
 
 import ./order { Turn }
 import ./sources { Source, ends_with_moves, goes_to, group, has_kinds, is_grouped, lists_sources }

@@ -2,7 +2,7 @@
 // claims proved for the kinds of place that a user would choose. demo/main.stet adds Str, and for
 // `plan` a variant without fields.
 
-import ./moveplan { Transfer, plan, plan_checked }
+import ./moveplan { StepBack, Transfer, plan, plan_checked, undoes, way_back }
 
 // A record that owns memory.
 pub data File { folder: List<Text>, name: Text, version: Int? }
@@ -42,38 +42,43 @@ pub fn plan_accesses(batch: [Transfer<Access>], spare: Access) -> List<Transfer<
   plan(batch, spare)
 }
 
-pub fn check_numbers(batch: [Transfer<Int>], spare: Int, held: [Int]) -> List<Transfer<Int>> {
-  claim never panics
+// The two calls fit together: the way back undoes any number of any checked plan's steps.
+fn check_and_undo<Place: Key + Copy>(
+  batch: [Transfer<Place>],
+  spare: Place,
+  held: [Place],
+  done: Int,
+) -> (List<Transfer<Place>>, List<StepBack<Place>>) {
+  claim if succeeds { undoes(result.1, result.0[..done], held) }
 
-  plan_checked(batch, spare, held)
+  steps = plan_checked(batch, spare, held)
+  (steps, way_back(steps, done))
 }
 
-pub fn check_names(batch: [Transfer<Text>], spare: Text, held: [Text]) -> List<Transfer<Text>> {
+pub fn undo_numbers(batch: [Transfer<Int>], spare: Int, held: [Int], done: Int) {
   claim never panics
 
-  plan_checked(batch, spare, held)
+  _ = check_and_undo(batch, spare, held, done)
 }
 
-pub fn check_files(batch: [Transfer<File>], spare: File, held: [File]) -> List<Transfer<File>> {
+pub fn undo_names(batch: [Transfer<Text>], spare: Text, held: [Text], done: Int) {
   claim never panics
 
-  plan_checked(batch, spare, held)
+  _ = check_and_undo(batch, spare, held, done)
 }
 
-pub fn check_locations(
-  batch: [Transfer<Location>],
-  spare: Location,
-  held: [Location],
-) -> List<Transfer<Location>> {
+pub fn undo_files(batch: [Transfer<File>], spare: File, held: [File], done: Int) {
   claim never panics
 
-  plan_checked(batch, spare, held)
+  _ = check_and_undo(batch, spare, held, done)
 }
 
-pub fn check_accesses(
-  batch: [Transfer<Access>],
-  spare: Access,
-  held: [Access],
-) -> List<Transfer<Access>> {
-  plan_checked(batch, spare, held)
+pub fn undo_locations(batch: [Transfer<Location>], spare: Location, held: [Location], done: Int) {
+  claim never panics
+
+  _ = check_and_undo(batch, spare, held, done)
+}
+
+pub fn undo_accesses(batch: [Transfer<Access>], spare: Access, held: [Access], done: Int) {
+  _ = check_and_undo(batch, spare, held, done)
 }
