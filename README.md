@@ -1,5 +1,5 @@
 # moveplan
-Turns a batch of simultaneous renames, moves and copies into safe single steps, using one spare place to break cycles. It suits a bulk file renamer, or a compiler that shuffles registers before a call. It only plans, and you perform the steps.
+Turns a batch of simultaneous renames, moves and copies into safe single steps, using one spare place to break cycles. It suits a bulk file renamer, or a compiler that shuffles registers before a call. It only plans, and you perform the steps. It can also check a batch against what exists, and work out the way back from any step.
 
 Add it to your project with `stet add DIR local/moveplan`, where DIR is this folder.
 
@@ -17,7 +17,7 @@ copy b backup
 move b a
 move spare b
 ```
-demo/main.stet also shuffles registers, and explains a refusal.
+demo/main.stet also shuffles registers, explains refusals and undoes a batch.
 
 ## Using it
 | Name | What it is |
@@ -31,10 +31,59 @@ demo/main.stet also shuffles registers, and explains a refusal.
 - A place is any type that can be a Map's key and be copied, such as text, an integer or your own variant or record. For a Path, a float or a record with its own test for `==`, plan over a key for each place, such as its name.
 - **Different names must be independent places.** The planner can't tell that `a` and `./a` are one file, that `a/b` is inside `a`, or that `eax` is part of `rax`. Give each place one spelling first, and mind file systems that ignore case.
 - A transfer from a place to itself takes no step. So if you gave `a.JPG` and `a.jpg` one spelling, the plan won't rename one to the other, and you have to do that yourself.
-- The steps overwrite each destination, and may overwrite the spare. So choose a spare that holds nothing you need.
+- The steps overwrite each destination, and may overwrite the spare. So choose a spare that holds nothing you need, or use a checked plan.
 - A source with several destinations is copied to all but one, and moved last if the batch moves it. The spare is always emptied by a move.
 - If your places can't be emptied, as with registers, perform every step as a copy.
 - Time and memory grow in line with the batch. A million transfers take about 0.3 s between numbered places, and about a second between file names.
+
+## A checked plan, and the way back
+```stet
+import local/moveplan { Problems, Transfer, plan_checked, way_back }
+
+fn main() {
+  batch = [Transfer.move("1", "2"), Transfer.move("2", "3")]
+  _ = plan_checked(batch, "spare", ["1", "2", "3"]) catch Problems(problems) {
+    for problem in problems.all { Console.print("refused: {problem}") }
+  }
+
+  steps = plan_checked(batch, "spare", ["1", "2"])
+  for step in steps { Console.print("{step.kind} {step.from} {step.to}") }
+
+  // Say that the first step was done, and the second failed.
+  for step in way_back(steps, 1) {
+    match step {
+      :move(from, to) => Console.print("undo: move {from} {to}")
+      :remove(place) => Console.print("undo: remove {place}")
+    }
+  }
+}
+```
+```text
+refused: transfer 1 would destroy the value at its destination
+move 2 3
+move 1 2
+undo: move 3 2
+```
+
+| Name | What it is |
+|-|-|
+| `plan_checked(batch, spare, held)` | Returns the same steps as `plan`, or fails with the same `Clash`, or else with `Problems`. `held` lists the places that hold something now, in any order, and may repeat places or name others. Any other place is taken to be empty. |
+| `Problems` | Its `all` lists every `Problem`, in the order of their numbers. Missing comes before lost for one transfer, and the spare comes last. A place is given once, at the first transfer that has that problem with it. |
+| `:missing_source(i)` | A Problem: the source of `batch[i]` is empty. That counts even if the batch writes to it, and for a transfer to itself. |
+| `:lost_value(i)` | A Problem: the destination of `batch[i]` holds something, and isn't the source of any transfer. |
+| `:spare_in_use` | A Problem: the spare holds something, and the batch has a cycle. With no cycle, a full spare is left alone. |
+| `way_back(steps, done)` | Returns the steps that put everything back after the first `done` of a checked plan's steps. `steps.size` is a full undo. It fails with a `BadCount` if `done` is below zero or above that. |
+| `:move(from, to)` | A `StepBack`: moves a value to an empty place. |
+| `:remove(place)` | A `StepBack`: empties a place that holds a copy. |
+
+- To replace a place on purpose, leave it off `held`. **Its old value can't be brought back,** and the way back leaves it empty.
+- The way back is for places that a move really empties, so it isn't for registers.
+- It's only right for a checked plan's steps. For steps from anywhere else, including `plan`, it only promises to end without crashing.
+- It needs just the steps and the count, so you can save those and undo another day. It can't tell whether the places have changed since.
+- A step that failed counts as not done, so it has to have changed nothing. Write a copy under another name, say, and then rename it into place.
+- If a step back fails, carry on from that step of the same list. Asking again with a smaller count gives different steps, which may remove a value's last copy.
+- Each step back moves a value or removes a copy, and none makes a copy. None writes to a place that holds something, or reads or removes an empty one. They touch only places that the done steps wrote to or emptied, and there are no more of them than were done.
+- Both calls take any type of place that `plan` does, and time and memory in line with their input. Checking a million numbered transfers takes about 0.5 s, and their way back under 0.1 s.
 
 ## What's proved
 For every batch:
@@ -50,14 +99,27 @@ For every batch:
 
 These are the claims on `plan`, whose terms are defined in rules.stet.
 
+For every batch and every list of held places:
+- A checked plan is refused exactly when there's a clash or a problem. A clash is the one that `plan` reports, and comes alone. Otherwise the problems given are all real, with none left out or repeated, each at its first transfer and in order.
+- An accepted batch gets the steps that `plan` gives, and each of them reads a place that holds something.
+- After each step, forward or back, everything that was held at the start is still held somewhere.
+- After any number of steps, the way back leaves every place, the spare included, exactly as it started. No step back writes to a place that holds something, or reads or removes an empty one.
+
+For any steps at all:
+- The way back is refused exactly when the count is out of range. It touches only places that the done steps wrote to or emptied, and has no more steps than were done.
+
+Both calls always end, and never panic, with the same exceptions as `plan`. These are the claims on `plan_checked` and `way_back`, whose terms are defined in checked_rules.stet.
+
 ### Where the proofs stop
-- Stet proves them for one type of place at a time. Here that's Int, Text, a record, a variant with fields and a type that contains itself, which are in proved.stet, and Str and the demo's registers. To have a rule proved for your own type, claim it on your function that calls `plan`, as in `claim if succeeds { moveplan.moves_away_first(result, batch) }`.
-- They take your places to be independent, and each step to be performed in full. Nothing checks either.
+- Stet proves them for one type of place at a time. Here that's Int, Text, a record, a variant with fields and a type that contains itself, which are in proved.stet, and Str and, for `plan`, the demo's registers. To have a rule proved for your own type, claim it on your function that calls `plan`, as in `claim if succeeds { moveplan.moves_away_first(result, batch) }`.
+- They take your places to be independent, and each step to be performed in full or not at all. For a checked plan, they also take `held` to be true, each move to empty its source, and nothing else to change the places. Nothing checks any of that.
 - They set no limit on time or memory, which are only tested.
 
 ## What's only tested
-- A batch gets the same steps, or the same Clash, whatever type its places are. That's tried on records, variants, optionals and a type that contains itself.
+- A batch gets the same steps, Clash, problems and way back, whatever type its places are. That's tried on records, variants, optionals and a type that contains itself.
 - Every cycle goes through the spare, even if a copy of one of its values could have served instead.
-- `Transfer.move` and `Transfer.copy` build the transfers that they name, and a Clash's message is worded as it should be.
-- The work of planning grows in line with the batch. tests/growth.tests counts it for numbered places in seven shapes, with repeated transfers and with a late clash, and allows nine times the work for eight times the batch.
+- `Transfer.move` and `Transfer.copy` build the transfers that they name, the messages of a Clash, a Problem and a BadCount are worded as they should be, and a BadCount has the right numbers.
+- Steps that were saved as JSON can be read back and undone.
+- The work of planning grows in line with the batch. tests/growth.tests counts it for numbered places in seven shapes, with repeated transfers and with a late clash, and allows nine times the work for eight times the batch. It does the same for checking a batch and for the way back, in those shapes, and for a refusal with a problem at every place.
 - A batch of a million transfers is planned within 20 s of CPU time and 1 GiB. test/large.stet tries six shapes, whose steps it performs, and a cycle each of large numbers, file names, records and variants, whose steps it counts.
+- A million numbered transfers are checked, or refused, or given a way back, within 10 s of CPU time and 1 GiB each. test/large_checked.stet tries a cycle of moves, a cycle of copies and swaps, and performs their steps and their ways back.

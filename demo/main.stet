@@ -1,7 +1,8 @@
 // A program that uses the package. It prints the commands that would rename some files, the
-// instructions that would shuffle some registers, and why a third batch is refused.
+// instructions that would shuffle some registers, and why a third batch is refused. Then it checks
+// two batches against the files that exist, and prints how to undo the one that's accepted.
 
-import moveplan { Clash, Transfer, plan }
+import moveplan { Clash, Problem, Problems, Transfer, plan, plan_checked, way_back }
 
 fn print_renames(batch: [Transfer<Str>]) {
   steps = plan(batch, "spare.tmp") catch clash {
@@ -33,6 +34,29 @@ fn print_shuffle(batch: [Transfer<Register>]) {
   for step in plan(batch, :rax) { Console.print("mov {step.to}, {step.from}") }
 }
 
+// Prints the commands that would undo a batch once it's done, or else why it can't be started.
+fn print_undo(batch: [Transfer<Str>], existing: [Str]) {
+  steps = plan_checked(batch, "spare.tmp", existing) catch Problems(problems) {
+    for problem in problems.all { Console.print("refused: {explain_problem(problem, batch)}") }
+    return
+  }
+
+  for step in way_back(steps, steps.size) {
+    match step {
+      :move(from, to) => Console.print("undo: mv {from} {to}")
+      :remove(file) => Console.print("undo: rm {file}")
+    }
+  }
+}
+
+fn explain_problem(problem: Problem, batch: [Transfer<Str>]) -> Text {
+  match problem {
+    :missing_source(at) => "{batch[at].from} doesn't exist"
+    :lost_value(at) => "{batch[at].to} would be lost"
+    :spare_in_use => "the spare name is taken"
+  }
+}
+
 fn main() {
   print_renames([
     Transfer.move("draft.txt", "final.txt"),
@@ -42,4 +66,8 @@ fn main() {
 
   print_shuffle([Transfer.copy(:rdi, :rsi), Transfer.copy(:rsi, :rdx), Transfer.copy(:rdx, :rdi)])
   print_renames([Transfer.move("a.jpg", "cover.jpg"), Transfer.move("b.jpg", "cover.jpg")])
+
+  renumber = [Transfer.move("1.jpg", "2.jpg"), Transfer.move("2.jpg", "3.jpg")]
+  print_undo(renumber, ["2.jpg", "3.jpg"])
+  print_undo([renumber[0], Transfer.copy("1.jpg", "cover.jpg")], ["1.jpg"])
 }

@@ -1,6 +1,6 @@
 import system { FakeLog, FakeStdout }
 
-test "the demo swaps two files, rotates three registers and explains a clash" {
+test "the demo swaps two files, rotates three registers, explains refusals and undoes a batch" {
   var stdout = FakeStdout.new()
   code = with Console = edit stdout, Log = FakeLog.new() { main() }
   expect code == 0
@@ -14,5 +14,9 @@ test "the demo swaps two files, rotates three registers and explains a clash" {
     "mov rdx, rsi",
     "mov rsi, rax",
     "refused: a.jpg and b.jpg both go to cover.jpg",
+    "refused: 1.jpg doesn't exist",
+    "refused: 3.jpg would be lost",
+    "undo: mv 2.jpg 1.jpg",
+    "undo: rm cover.jpg",
   ]
 }
