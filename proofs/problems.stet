@@ -62,6 +62,7 @@ proof fn some_transfer_is_first<Place: Key + Copy>(
   batch: [Transfer<Place>],
   held: [Place],
 ) {
+  require batch.size <= 1 << 48  // So that each index fits in a Problem.
   require lists_problems(problems, batch, held, batch.size, batch.size)
   claim problems.is_empty() == transfers_are_safe(batch, held)
 
