@@ -40,8 +40,6 @@ pub fn way_back<Place: Key + Copy>(steps: [Transfer<Place>], done: Int) -> List<
   // `emptied` has the places that the steps back have emptied, and haven't filled again.
   var back = List<StepBack<Place>>(), emptied = Set<Place>()
   for at, step in reverse steps[..done] {
-    invariant back.size == done - at
-    invariant keeps_to_changes(back, steps[..done])
     invariant every place in emptied { is_changed(steps[..done], place) }
     invariant every held: List<Place> {
       if is_reversible(steps, held) { is_back_at(steps[..done], at, back, emptied, held) }
@@ -58,11 +56,9 @@ pub fn way_back<Place: Key + Copy>(steps: [Transfer<Place>], done: Int) -> List<
     }
 
     emptied.add(step.to)
-    prove back == earlier + [back[earlier.size]]
     prove every held: List<Place> {
       if is_reversible(steps, held) { is_back_at(steps[..done], at, back, emptied, held) }
     } by {
-      prefix_is_reversible(steps, done, held)
       step_is_undone(steps[..done], at, earlier, back[earlier.size], were_emptied, emptied, held)
     }
   }

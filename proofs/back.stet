@@ -60,29 +60,12 @@ proof fn step_is_undone<Place: Key + Copy>(
       == if now_emptied.has(place) { none } else { value_after(done[..at], held, place) }
   }
 
-  prove every place: Place {
-    not now_emptied.has(place)
-      or value_after(done[..at], held, place) is none
-      or is_copied(done[..at], place)
-  }
-
   prove every value in held {
     any place: Place { value_after_back(done, after, held, place) == some(value) }
   } by {
     value_is_kept(done, held, value, at)
+
+    // The place that the value was last sent to hasn't been copied, so it's never in `now_emptied`.
     prove value_after_back(done, after, held, whereabouts(done[..at], value)) == some(value)
   }
-
-  prove goes_back_safely(done, after, held)
-}
-
-proof fn prefix_is_reversible<Place: Key + Copy>(
-  steps: [Transfer<Place>],
-  size: Int,
-  held: [Place],
-) {
-  require 0 <= size <= steps.size, is_reversible(steps, held)
-  claim is_reversible(steps[..size], held)
-
-  prove every at in 0..size { steps[..size][..at] == steps[..at] }
 }

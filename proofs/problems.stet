@@ -37,8 +37,6 @@ proof fn source_is_checked<Place: Key + Copy>(
     }
 
   claim lists_problems(after, batch, held, at + 1, at)
-
-  if before.last() is some(last) { prove before.has(last) }
 }
 
 proof fn destination_is_checked<Place: Key + Copy>(
@@ -52,8 +50,6 @@ proof fn destination_is_checked<Place: Key + Copy>(
   require after
     == if is_first_lost(at, batch, held) { before + [Problem.lost_value(at)] } else { before }
   claim lists_problems(after, batch, held, at + 1, at + 1)
-
-  if before.last() is some(last) { prove before.has(last) }
 }
 
 // If any transfer has a problem with a place, one is the first to have it.
@@ -66,15 +62,8 @@ proof fn some_transfer_is_first<Place: Key + Copy>(
   require lists_problems(problems, batch, held, batch.size, batch.size)
   claim problems.is_empty() == transfers_are_safe(batch, held)
 
-  if problems.first() is some(problem) {
-    prove problems.has(problem)
-  } else if batch.find_where(transfer => not held.has(transfer.from)) is some(at) {
-    prove is_first_missing(at, batch, held)
-    prove problems.has(:missing_source(at))
-  } else if batch.find_where(
-    transfer => held.has(transfer.to) and not is_source(batch, transfer.to)
-  ) is some(at) {
-    prove is_first_lost(at, batch, held)
-    prove problems.has(:lost_value(at))
-  }
+  missing = batch.find_where(transfer => not held.has(transfer.from))
+  lost = batch.find_where(transfer => held.has(transfer.to) and not is_source(batch, transfer.to))
+  if missing is some(at) { prove problems.has(:missing_source(at)) }
+  if lost is some(at) { prove problems.has(:lost_value(at)) }
 }

@@ -40,8 +40,6 @@ proof fn sources_are_held<Place: Key + Copy>(
   } by {
     cycle_is_closed(batch, spare, cycle, place)
   }
-
-  prove every place in saved_places(steps, spare) { held.has(place) }
 }
 
 proof fn step_reads_a_value<Place: Key + Copy>(
@@ -54,23 +52,7 @@ proof fn step_reads_a_value<Place: Key + Copy>(
   require every step in steps { step.from == spare or held.has(step.from) }
   claim value_after(steps[..at], held, steps[at].from) is not none
 
-  prefix_reads_only_values(steps, spare, at + 1)
-  prove steps[..at + 1][..at] == steps[..at]
-  prove has_value(steps[..at], steps[at].from, spare)
   origin_was_read(steps[..at], steps[at].from)
-}
-
-proof fn prefix_reads_only_values<Place: Key + Copy>(
-  steps: [Transfer<Place>],
-  spare: Place,
-  size: Int,
-) {
-  require 0 <= size <= steps.size, reads_only_values(steps, spare)
-  claim reads_only_values(steps[..size], spare)
-
-  if size < steps.size {
-    prefix_reads_only_values(steps[..steps.size - 1], spare, size)
-  }
 }
 
 proof fn origin_was_read<Place: Key + Copy>(steps: [Transfer<Place>], place: Place) {
@@ -94,12 +76,8 @@ proof fn spare_is_free<Place: Key + Copy>(
   require reads_only_values(steps, spare), empties_spare(steps, spare)
   claim value_after(steps[..at], held, spare) is none
 
-  prefix_reads_only_values(steps, spare, at)
   first_write_overwrites(steps[..at], spare)
   overwrites_add_up(steps, spare, at + 1)
-  prove steps[..at + 1][..at] == steps[..at]
-  prove times_written(steps, spare) > 0
-  origin_was_read(steps[..at], spare)
 }
 
 proof fn first_write_overwrites<Place: Key + Copy>(steps: [Transfer<Place>], spare: Place) {
@@ -135,14 +113,10 @@ proof fn destination_is_free<Place: Key + Copy>(
   claim value_after(steps[..at], held, place) is none or is_copied(steps[..at], place)
 
   earlier = steps[..at]
-  prove steps == earlier + [steps[at]] + steps[at + 1..]
   prove times_written(steps, place) > times_written(earlier, place)
-  prove is_replaced(batch, place) and not is_written(earlier, place)
-  prove steps[at].from != place
   origin_was_read(earlier, place)
   if held.has(place) and not is_empty(earlier, place) and not is_copied(earlier, place) {
     unread_value_stays_put(earlier, place)
-    prove steps[..at + 1][..at] == earlier
     lost_value_stays_lost(steps, place, at + 1)
   }
 }
@@ -185,11 +159,7 @@ proof fn value_is_kept<Place: Key + Copy>(
   spec place = whereabouts(steps[..done], value)
   claim value_after(steps[..done], held, place) == some(value), not is_copied(steps[..done], place)
 
-  if done > 0 {
-    value_is_kept(steps, held, value, done - 1)
-    prove steps[..done][..done - 1] == steps[..done - 1]
-    prove can_follow(steps[..done - 1], steps[done - 1], held)
-  }
+  if done > 0 { value_is_kept(steps, held, value, done - 1) }
 }
 
 proof fn reversible_steps_lose_nothing<Place: Key + Copy>(steps: [Transfer<Place>], held: [Place]) {

@@ -29,13 +29,7 @@ proof fn spare_is_for_cycles<Place: Key + Copy>(
   require is_plan_for(steps, batch, spare)
   claim is_written(steps, spare) == has_cycle(batch)
 
-  if is_written(steps, spare) {
-    saves_are_listed(steps, spare)
-    prove saved_places(steps, spare).size > 0
-    prove any cycle: List<Place> {
-      is_cycle(cycle, batch) and cycle.has(saved_places(steps, spare)[0])
-    }
-  } else {
+  if not is_written(steps, spare) {
     prove every cycle: List<Place> { cycle.size == 0 or not is_cycle(cycle, batch) } by {
       cycle_needs_spare(steps, batch, spare, cycle)
     }
@@ -71,20 +65,12 @@ proof fn cycle_needs_spare<Place: Key + Copy>(
 
   if not is_written(steps, spare) {
     unwritten_spare_is_unread(steps, spare)
-    prove every step in steps {
-      if cycle.has(step.to) { cycle.has(step.from) and step.from != step.to }
-    } by {
-      cycle_is_closed(batch, spare, cycle, step.to)
-    }
-
     first_write_loses_a_value(steps, cycle)
     prove every lost in cycle {
       any place in cycle { place != lost and origin(steps, place, true) == some(lost) }
     } by {
       cycle_is_closed(batch, spare, cycle, lost)
     }
-
-    prove cycle.has(cycle[0])
   }
 }
 
@@ -105,9 +91,7 @@ proof fn cycle_is_closed<Place: Key + Copy>(
   }
 
   if cycle.find(place) is some(at) {
-    next = cycle[if at + 1 < cycle.size { at + 1 } else { 0 }]
     previous = cycle[if at > 0 { at - 1 } else { cycle.size - 1 }]
-    prove next != place and any transfer in batch { transfer.from == next and transfer.to == place }
     prove previous != place
       and any transfer in batch { transfer.from == place and transfer.to == previous }
   }
@@ -123,12 +107,5 @@ proof fn first_write_loses_a_value<Place: Key + Copy>(steps: [Transfer<Place>], 
       every place in group { origin(steps, place, true) != some(lost) }
     }
 
-  if steps.last() is some(last) {
-    earlier = steps[..steps.size - 1]
-    first_write_loses_a_value(earlier, group)
-    if group.has(last.to)
-        and every place in group { (origin(earlier, place, true) else place) == place } {
-      prove every place in group { origin(steps, place, true) != some(last.to) }
-    }
-  }
+  if steps.size > 0 { first_write_loses_a_value(steps[..steps.size - 1], group) }
 }
