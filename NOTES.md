@@ -27,6 +27,5 @@ None.
 - A repeated transfer takes one step. If it's given both as a move and as a copy, it's a move.
 - If a source is moved to several places, the last of those moves in the batch stays a move, and the others become copies.
 - If a batch has several clashes, the one that's complete earliest is reported. A transfer that clashes in both ways is reported for mentioning the spare. If several earlier transfers go to the same destination, the first of them is named.
-- A missing or lost place is given once, as the number of the first transfer that has that problem with it. Problems come in order of those numbers, with missing before lost for one transfer, and the spare in use comes last.
 - A cycle always goes through the spare, even when one of its values is also copied to a place outside it that could have served instead. That keeps a rename from turning into a copy.
 - The same batch always gets the same steps.
