@@ -1,6 +1,6 @@
 // Performs plans on a row of numbered places, and compares them with doing the batch all at once.
 
-import moveplan { Clash, Problem, Problems, Transfer, plan, plan_checked, way_back }
+import moveplan { Clash, Problem, Problems, Transfer, plan, plan_checked, plan_skipping, way_back }
 
 const place_count = 7
 const spare = 0
@@ -176,7 +176,11 @@ fn check_checked_plan(batch: [Transfer<Int>], held: [Int]) {
   }
 
   expect plan_checked(batch, spare, held) == steps
+  _ = perform_and_undo(steps, held)
+}
 
+// Returns what the places hold after the steps, having tried the way back from each of them.
+fn perform_and_undo(steps: [Transfer<Int>], held: [Int]) -> List<Int?> {
   var places = holding(held)
   for at, step in steps {
     check_way_back(steps, at, places, held)
@@ -187,6 +191,7 @@ fn check_checked_plan(batch: [Transfer<Int>], held: [Int]) {
   }
 
   check_way_back(steps, steps.size, places, held)
+  places
 }
 
 fn was_changed(done: [Transfer<Int>], place: Int) -> Bool {
@@ -250,4 +255,66 @@ test "there's a way back from any steps at all, for each count that's in range" 
 ) {
   steps = picks.map(((kind, from, to)) => Transfer<Int> { kind, from, to })
   for done in 0..=steps.size { expect way_back(steps, done).size <= done }
+}
+
+// Leaves out each transfer whose destination is held and isn't a source, until there are none.
+fn going_ahead(batch: [Transfer<Int>], held: [Int]) -> List<Transfer<Int>> {
+  kept = batch.filter(a => not held.has(a.to) or batch.any(b => b.from == a.to))
+  if kept.size == batch.size { kept } else { going_ahead(kept, held) }
+}
+
+fn check_skipping_plan(batch: [Transfer<Int>], held: [Int]) {
+  _ = plan(batch, spare) catch expected {
+    expect plan_skipping(batch, spare, held) fails Clash(clash) and clash == expected
+    return
+  }
+
+  problems = expected_problems(batch, held).filter(problem => problem is not :lost_value(_))
+  if not problems.is_empty() {
+    expect plan_skipping(batch, spare, held) fails Problems(found) and found.all == problems
+    return
+  }
+
+  answer = plan_skipping(batch, spare, held)
+  kept = going_ahead(batch, held)
+  expect answer.steps == plan_checked(kept, spare, held)
+  expect answer.skipped
+    == List.filled_by(batch.size, at => at).filter(at => not kept.has(batch[at]))
+
+  places = perform_and_undo(answer.steps, held)
+  for at, transfer in batch {
+    if answer.skipped.has(at) {
+      expect places[transfer.to] == transfer.to and transfer.to != transfer.from
+    } else {
+      expect places[transfer.to] == transfer.from
+    }
+  }
+}
+
+test "every batch on four places skips what it should for every choice of held places" {
+  batch = each_small_batch()
+  for choice in 0..1 << 5 {
+    check_skipping_plan(batch, [0, 1, 2, 3, 4].filter(place => ((choice >> place) & 1) == 1))
+  }
+}
+
+test "batches with repeated transfers skip what they should, in any order" (
+  source_of: [OrdinaryPlace; place_count],
+  picks: List<(moveplan.Kind, OrdinaryPlace)>,
+  any_places: List<AnyPlace>,
+) {
+  batch = picks.map(((kind, to)) => Transfer<Int> { kind, from: source_of[to], to })
+  held = any_places.map(place => Int(place))
+  check_skipping_plan(batch, held)
+
+  // Most of those have a missing source, so also try holding the sources as well.
+  check_skipping_plan(batch, held + batch.map(transfer => transfer.from))
+}
+
+test "a plan that skips is refused for the same clash as a plain one" (
+  picks: List<(moveplan.Kind, AnyPlace, AnyPlace)>,
+  held: List<AnyPlace>,
+) {
+  batch = picks.map(((kind, from, to)) => Transfer<Int> { kind, from, to })
+  check_skipping_plan(batch, held.map(place => Int(place)))
 }

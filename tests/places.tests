@@ -1,7 +1,9 @@
 // Plans over a user's own types of place. Only whether two places are equal should matter, so the
 // answer has to be the one for numbered places, which tests/model.tests checks.
 
-import moveplan { Clash, Kind, Problems, StepBack, Transfer, plan, plan_checked, way_back }
+import moveplan {
+  Clash, Kind, Problems, StepBack, Transfer, plan, plan_checked, plan_skipping, way_back,
+}
 
 const place_count = 7
 
@@ -131,4 +133,27 @@ test "a batch gets the same problems, or the same way back, whatever its places 
     check_checked_names(batch, held, optionals)
     check_checked_names(batch, held, accesses())
   }
+}
+
+fn check_skipping_names<Place: Key + Copy + Owned>(
+  batch: [Transfer<Int>],
+  held: [Int],
+  names: [Place],
+) {
+  expected = plan_skipping(batch, 0, held)
+  answer = plan_skipping(named(batch, names), names[0], held.map(place => names[place]))
+  expect answer.steps == named(expected.steps, names) and answer.skipped == expected.skipped
+}
+
+test "a batch has the same transfers skipped whatever its places are" (
+  source_of: [OrdinaryPlace; place_count],
+  picks: List<(Kind, OrdinaryPlace)>,
+  others: List<OrdinaryPlace>,
+) {
+  batch = picks.map(((kind, to)) => Transfer<Int> { kind, from: source_of[to], to })
+  held = batch.map(transfer => transfer.from) + others.map(place => Int(place))
+  check_skipping_names(batch, held, files)
+  check_skipping_names(batch, held, locations)
+  check_skipping_names(batch, held, optionals)
+  check_skipping_names(batch, held, accesses())
 }
