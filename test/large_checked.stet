@@ -1,7 +1,7 @@
 // Checks batches of a million transfers, and performs their steps and their ways back. An answer
 // that goes over a limit is stopped, and the script fails.
 
-import moveplan { Kind, Problem, Problems, Transfer, plan_checked, way_back }
+import moveplan { Kind, Problem, Problems, Transfer, plan_checked, plan_skipping, way_back }
 import tasks
 
 const size = 1_000_000
@@ -57,9 +57,31 @@ fn check_refusal() {
   if problems != List.filled_by(size, Problem.missing_source) { fail WrongAnswer { name } }
 }
 
+fn check_skipping_half() {
+  name = "every other destination taken"
+  batch = List.filled_by(size, from => Transfer.move(from, size + from))
+  evens = List.filled_by(size / 2, half => 2 * half)
+  held = List.filled_by(size, place => place) + evens.map(even => size + even)
+  answer = within_limits(name, () => plan_skipping(batch, -1, held))
+  if answer.skipped != evens or answer.steps != evens.map(even => batch[even + 1]) {
+    fail WrongAnswer { name }
+  }
+}
+
+// Every place is held, so the skip at the chain's far end spreads back to its start.
+fn check_skipping_chain(name: Str, link: fn(Int) -> Transfer<Int>) {
+  batch = List.filled_by(size, link)
+  held = List.filled_by(size + 1, place => place)
+  answer = within_limits(name, () => plan_skipping(batch, -1, held))
+  if answer.skipped != held[..size] or not answer.steps.is_empty() { fail WrongAnswer { name } }
+}
+
 fn main() {
   check("one cycle", :move, size + 1, from => (from + 1) % size)
   check("one cycle of copies", :copy, size + 1, from => (from + 1) % size)
   check("swaps", :move, size + size / 2, from => from ^ 1)
   check_refusal()
+  check_skipping_half()
+  check_skipping_chain("a skipped chain going up", at => Transfer.move(at, at + 1))
+  check_skipping_chain("a skipped chain going down", at => Transfer.move(at + 1, at))
 }

@@ -1,7 +1,7 @@
 // Checks that the work of planning grows in line with the batch. The work is counted and not timed,
 // so the speed of the machine makes no difference. test/large.stet limits real time and memory.
 
-import moveplan { Kind, Problems, Transfer, plan, plan_checked, way_back }
+import moveplan { Kind, Problems, Transfer, plan, plan_checked, plan_skipping, way_back }
 import runtime
 
 const spare = -1
@@ -105,4 +105,18 @@ test "the way back takes linear work for a batch of any shape" {
     _ = way_back(steps, steps.size)
     work_so_far() - before
   })
+}
+
+fn work_to_skip(batch: [Transfer<Int>]) -> Int {
+  held = sources(batch) + batch.map(transfer => transfer.to)
+  before = work_so_far()
+  _ = plan_skipping(batch, spare, held)
+  work_so_far() - before
+}
+
+// Every place is held, so a skip spreads through the whole of a chain or a tree.
+test "skipping takes linear work for a batch of any shape, in either order" {
+  shape = each(Shape.all)
+  expect_linear_work(size => work_to_skip(shape.batch(:move, size)))
+  expect_linear_work(size => work_to_skip(shape.batch(:move, size).reversed()))
 }
