@@ -3,9 +3,9 @@
 
 pub module
 
-part checked, skipping, back, rules, checked_rules
+part checked, skipping, back, rules, checked_rules, skipping_rules
 part proofs/plan, proofs/places, proofs/cycles, proofs/moves, proofs/empty
-part proofs/spare, proofs/problems, proofs/reversible, proofs/back
+part proofs/spare, proofs/problems, proofs/reversible, proofs/back, proofs/skipping
 
 import ./order { Turn }
 import ./sources { Source, ends_with_moves, goes_to, group, has_kinds, is_grouped, lists_sources }

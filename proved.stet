@@ -2,7 +2,7 @@
 // claims proved for the kinds of place that a user would choose. demo/main.stet adds Str, and for
 // `plan` a variant without fields.
 
-import ./moveplan { StepBack, Transfer, plan, plan_checked, undoes, way_back }
+import ./moveplan { StepBack, Transfer, plan, plan_checked, plan_skipping, undoes, way_back }
 
 // A record that owns memory.
 pub data File { folder: List<Text>, name: Text, version: Int? }
@@ -55,6 +55,17 @@ fn check_and_undo<Place: Key + Copy>(
   (steps, way_back(steps, done))
 }
 
+// The same goes for a plan that skips.
+fn skip_and_undo<Place: Key + Copy>(
+  batch: [Transfer<Place>],
+  spare: Place,
+  held: [Place],
+  done: Int,
+) -> (List<Transfer<Place>>, List<StepBack<Place>>) {
+  steps = plan_skipping(batch, spare, held).steps
+  (steps, way_back(steps, done))
+}
+
 pub fn undo_numbers(batch: [Transfer<Int>], spare: Int, held: [Int], done: Int) {
   claim never panics
 
@@ -81,4 +92,24 @@ pub fn undo_locations(batch: [Transfer<Location>], spare: Location, held: [Locat
 
 pub fn undo_accesses(batch: [Transfer<Access>], spare: Access, held: [Access], done: Int) {
   _ = check_and_undo(batch, spare, held, done)
+}
+
+pub fn skip_numbers(batch: [Transfer<Int>], spare: Int, held: [Int], done: Int) {
+  _ = skip_and_undo(batch, spare, held, done)
+}
+
+pub fn skip_names(batch: [Transfer<Text>], spare: Text, held: [Text], done: Int) {
+  _ = skip_and_undo(batch, spare, held, done)
+}
+
+pub fn skip_files(batch: [Transfer<File>], spare: File, held: [File], done: Int) {
+  _ = skip_and_undo(batch, spare, held, done)
+}
+
+pub fn skip_locations(batch: [Transfer<Location>], spare: Location, held: [Location], done: Int) {
+  _ = skip_and_undo(batch, spare, held, done)
+}
+
+pub fn skip_accesses(batch: [Transfer<Access>], spare: Access, held: [Access], done: Int) {
+  _ = skip_and_undo(batch, spare, held, done)
 }

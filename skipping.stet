@@ -14,8 +14,25 @@ pub fn plan_skipping<Place: Key + Copy>(
   spare: Place,
   held: [Place],
 ) -> SkippingPlan<Place> fails Clash | Problems {
+  claim succeeds == (is_allowed(batch, spare) and can_skip(batch, spare, held))
+  claim if fails Clash(clash) {
+    is_real(clash, batch, spare) and is_earliest(clash, batch, spare)
+  }
+
+  claim if fails Problems(refusal) {
+    is_allowed(batch, spare)
+      and not refusal.all.is_empty()
+      and are_in_order(refusal.all)
+      and every problem: Problem {
+        refusal.all.has(problem)
+          == (problem is not :lost_value(_) and has_problem(problem, batch, spare, held))
+      }
+  }
+
   steps = plan_checked(batch, spare, held) catch Problems(found) {
     others = found.all.filter(problem => problem is not :lost_value(_))
+    proof other_problems_decide(others, batch, spare, held)
+    proof others_are_in_order(found.all)
     if not others.is_empty() { fail Problems { all: others } }
     return skip_taken(batch, spare, held)
   }
@@ -29,9 +46,14 @@ fn skip_taken<Place: Key + Copy>(
   spare: Place,
   held: [Place],
 ) -> SkippingPlan<Place> fails Clash {
+  proved require is_allowed(batch, spare) and can_skip(batch, spare, held)
+  claim succeeds
+
   going = without_taken(check_batch(batch, spare), held)
   var kept = List<Transfer<Place>>(), skipped = List<Int>()
   for at, transfer in batch {
+    invariant every done in kept { batch.has(done) }
+
     if going.has(transfer.to) { kept.push(transfer) } else { skipped.push(at) }
   }
 
