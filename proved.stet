@@ -95,18 +95,26 @@ pub fn undo_accesses(batch: [Transfer<Access>], spare: Access, held: [Access], d
 }
 
 pub fn skip_numbers(batch: [Transfer<Int>], spare: Int, held: [Int], done: Int) {
+  claim never panics
+
   _ = skip_and_undo(batch, spare, held, done)
 }
 
 pub fn skip_names(batch: [Transfer<Text>], spare: Text, held: [Text], done: Int) {
+  claim never panics
+
   _ = skip_and_undo(batch, spare, held, done)
 }
 
 pub fn skip_files(batch: [Transfer<File>], spare: File, held: [File], done: Int) {
+  claim never panics
+
   _ = skip_and_undo(batch, spare, held, done)
 }
 
 pub fn skip_locations(batch: [Transfer<Location>], spare: Location, held: [Location], done: Int) {
+  claim never panics
+
   _ = skip_and_undo(batch, spare, held, done)
 }
 

@@ -14,7 +14,24 @@ pub fn plan_skipping<Place: Key + Copy>(
   spare: Place,
   held: [Place],
 ) -> SkippingPlan<Place> fails Clash | Problems {
+  claim terminates
+  claim never panics except ["deep values"]  // As for `plan`.
+
   claim succeeds == (is_allowed(batch, spare) and can_skip(batch, spare, held))
+  claim if succeeds {
+    are_rising(result.skipped, batch.size)
+      and skips_taken(result.skipped, batch, held)
+      and skips_fewest(result.skipped, batch, held)
+  }
+
+  claim if succeeds {
+    result.steps == plan(remaining(batch, result.skipped), spare)
+  }
+
+  claim if succeeds and has_no_problems(batch, spare, held) {
+    result.skipped.is_empty() and result.steps == plan(batch, spare)
+  }
+
   claim if fails Clash(clash) {
     is_real(clash, batch, spare) and is_earliest(clash, batch, spare)
   }
@@ -37,6 +54,7 @@ pub fn plan_skipping<Place: Key + Copy>(
     return skip_taken(batch, spare, held)
   }
 
+  proof all_remain(batch, [])
   SkippingPlan { steps, skipped: [] }
 }
 
@@ -48,15 +66,30 @@ fn skip_taken<Place: Key + Copy>(
 ) -> SkippingPlan<Place> fails Clash {
   proved require is_allowed(batch, spare) and can_skip(batch, spare, held)
   claim succeeds
+  claim if succeeds {
+    are_rising(result.skipped, batch.size)
+      and skips_taken(result.skipped, batch, held)
+      and skips_fewest(result.skipped, batch, held)
+  }
 
-  going = without_taken(check_batch(batch, spare), held)
+  claim if succeeds {
+    result.steps == plan(remaining(batch, result.skipped), spare)
+  }
+
+  source_of = check_batch(batch, spare)
+  going = without_taken(source_of, held)
   var kept = List<Transfer<Place>>(), skipped = List<Int>()
   for at, transfer in batch {
     invariant every done in kept { batch.has(done) }
+    invariant are_rising(skipped, at)
+    invariant every i in 0..at { skipped.has(i) == not going.has(batch[i].to) }
+    invariant kept == remaining(batch[..at], skipped)
 
+    proof later_skips_are_ignored(batch[..at], skipped, at)
     if going.has(transfer.to) { kept.push(transfer) } else { skipped.push(at) }
   }
 
+  proof skips_are_right(batch, held, source_of, going, skipped)
   SkippingPlan { steps: plan(kept, spare), skipped }
 }
 
@@ -65,19 +98,49 @@ fn without_taken<Place: Key + Copy>(
   source_of: Map<Place, Place>,
   held: [Place],
 ) -> Map<Place, Place> {
+  claim drops_only_taken(result, source_of, held)
+  claim every to, _ in result { not is_taken(to, result, held) }
+  claim has_safe_choices(result, source_of, held)
+
   full = Set.of(held)
 
   // `exits` counts the destinations in `going` that each source has.
-  var going = copy source_of, exits = Map<Place, Int>()
-  for _, from in source_of { exits.increment(from) }
+  var going = Map<Place, Place>(), exits = Map<Place, Int>()
+  for to, from in source_of {
+    invariant counts_exits(exits, going)
+    invariant every place: Place {
+      going.get(place) == if _rest.has(place) { none } else { source_of.get(place) }
+    }
+
+    going[to] = from
+    exits.increment(from)
+  }
 
   for start, _ in source_of {
+    invariant counts_exits(exits, going) and drops_only_taken(going, source_of, held)
+    invariant has_safe_choices(going, source_of, held)
+    invariant every to, _ in going { _rest.has(to) or not is_taken(to, going, held) }
+
     // Dropping a destination may leave its source with no exit, and so on back along a chain.
     var place = start
     while full.has(place) and (exits.get(place) else 0) == 0 {
+      invariant counts_exits(exits, going) and drops_only_taken(going, source_of, held)
+      invariant has_safe_choices(going, source_of, held)
+      invariant every to, _ in going {
+        to == place or (to != start and _rest.has(to)) or not is_taken(to, going, held)
+      }
+
+      decreases going.size
+
+      spec (before, dropped) = (going, place)
+      proof no_exit_is_no_source(exits, going, place)
       place = going.swap_remove(place) else break
+      proof no_exit_is_no_source(exits, before, place)
+      proof taken_is_dropped(before, going, source_of, held, dropped)
       exits[place] -= 1
     }
+
+    proof no_exit_is_no_source(exits, going, place)
   }
 
   going

@@ -38,3 +38,120 @@ proof fn others_are_in_order(problems: [Problem]) {
     last_comes_last(problems)
   }
 }
+
+// Whether `going` has some of the entries of `source_of`, and each destination that it lacks holds
+// something and isn't a source in it.
+spec fn drops_only_taken<Place: Key>(
+  going: Map<Place, Place>,
+  source_of: Map<Place, Place>,
+  held: [Place],
+) -> Bool {
+  (every to, from in going { source_of.get(to) == some(from) })
+    and every to, _ in source_of { going.has(to) or is_taken(to, going, held) }
+}
+
+spec fn is_taken<Place: Key>(place: Place, going: Map<Place, Place>, held: [Place]) -> Bool {
+  held.has(place) and every _, from in going { from != place }
+}
+
+// Whether `going` still has every choice of transfers from `source_of` that's safe.
+spec fn has_safe_choices<Place: Key>(
+  going: Map<Place, Place>,
+  source_of: Map<Place, Place>,
+  held: [Place],
+) -> Bool {
+  every choice: List<Transfer<Place>> {
+    if transfers_are_safe(choice, held) and has_all(source_of, choice) { has_all(going, choice) }
+  }
+}
+
+spec fn has_all<Place: Key>(source_of: Map<Place, Place>, transfers: [Transfer<Place>]) -> Bool {
+  every transfer in transfers { source_of.get(transfer.to) == some(transfer.from) }
+}
+
+spec fn counts_exits<Place: Key>(exits: Map<Place, Int>, going: Map<Place, Place>) -> Bool {
+  every place: Place {
+    (exits.get(place) else 0) == going.count((_, from) => from == place)
+  }
+}
+
+proof fn later_skips_are_ignored<Place: Key + Copy>(
+  batch: [Transfer<Place>],
+  skipped: [Int],
+  later: Int,
+) {
+  require later >= batch.size
+  claim remaining(batch, skipped + [later]) == remaining(batch, skipped)
+
+  if batch.size > 0 {
+    later_skips_are_ignored(batch[..batch.size - 1], skipped, later)
+  }
+}
+
+proof fn all_remain<Place: Key + Copy>(batch: [Transfer<Place>], skipped: [Int]) {
+  require skipped.is_empty()
+  claim remaining(batch, skipped) == batch
+
+  if batch.size > 0 { all_remain(batch[..batch.size - 1], skipped) }
+}
+
+proof fn no_exit_is_no_source<Place: Key + Copy>(
+  exits: Map<Place, Int>,
+  going: Map<Place, Place>,
+  place: Place,
+) {
+  require counts_exits(exits, going)
+  claim ((exits.get(place) else 0) == 0) == every _, from in going { from != place }
+  claim 0 <= (exits.get(place) else 0)
+}
+
+// Dropping a taken destination spoils no safe choice, and can only make its source taken.
+proof fn taken_is_dropped<Place: Key + Copy>(
+  before: Map<Place, Place>,
+  after: Map<Place, Place>,
+  source_of: Map<Place, Place>,
+  held: [Place],
+  dropped: Place,
+) {
+  require drops_only_taken(before, source_of, held), has_safe_choices(before, source_of, held)
+  require is_taken(dropped, before, held)
+  require every to: Place {
+    after.get(to) == if to == dropped { none } else { before.get(to) }
+  }
+
+  claim drops_only_taken(after, source_of, held), has_safe_choices(after, source_of, held)
+  claim every place: Place {
+    if is_taken(place, after, held) {
+      is_taken(place, before, held) or before.get(dropped) == some(place)
+    }
+  }
+}
+
+// What `without_taken` says about destinations holds for the transfers that go to them.
+proof fn skips_are_right<Place: Key + Copy>(
+  batch: [Transfer<Place>],
+  held: [Place],
+  source_of: Map<Place, Place>,
+  going: Map<Place, Place>,
+  skipped: [Int],
+) {
+  require lists_sources(source_of, batch), drops_only_taken(going, source_of, held)
+  require has_safe_choices(going, source_of, held)
+  require every to, _ in going { not is_taken(to, going, held) }
+  require every at, transfer in batch { skipped.has(at) == not going.has(transfer.to) }
+  claim skips_taken(skipped, batch, held), skips_fewest(skipped, batch, held)
+
+  kept = remaining(batch, skipped)
+  what_remains(batch, skipped)
+  prove has_all(going, kept)
+  prove every _, from in going { is_source(kept, from) }
+}
+
+proof fn what_remains<Place: Key + Copy>(batch: [Transfer<Place>], skipped: [Int]) {
+  claim every at, transfer in batch { skipped.has(at) or remaining(batch, skipped).has(transfer) }
+  claim every transfer in remaining(batch, skipped) {
+    any at in 0..batch.size { batch[at] == transfer and not skipped.has(at) }
+  }
+
+  if batch.size > 0 { what_remains(batch[..batch.size - 1], skipped) }
+}
