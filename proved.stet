@@ -62,6 +62,8 @@ fn skip_and_undo<Place: Key + Copy>(
   held: [Place],
   done: Int,
 ) -> (List<Transfer<Place>>, List<StepBack<Place>>) {
+  claim if succeeds { undoes(result.1, result.0[..done], held) }
+
   steps = plan_skipping(batch, spare, held).steps
   (steps, way_back(steps, done))
 }

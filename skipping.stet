@@ -25,7 +25,18 @@ pub fn plan_skipping<Place: Key + Copy>(
   }
 
   claim if succeeds {
-    result.steps == plan(remaining(batch, result.skipped), spare)
+    rest = remaining(batch, result.skipped)
+    is_allowed(rest, spare)
+      and has_no_problems(rest, spare, held)
+      and result.steps == plan(rest, spare)
+  }
+
+  claim if succeeds {
+    is_done_or_skipped(result.steps, result.skipped, batch, held)
+  }
+
+  claim if succeeds {
+    loses_nothing(result.steps, held) and is_reversible(result.steps, held)
   }
 
   claim if succeeds and has_no_problems(batch, spare, held) {
@@ -73,7 +84,18 @@ fn skip_taken<Place: Key + Copy>(
   }
 
   claim if succeeds {
-    result.steps == plan(remaining(batch, result.skipped), spare)
+    rest = remaining(batch, result.skipped)
+    is_allowed(rest, spare)
+      and has_no_problems(rest, spare, held)
+      and result.steps == plan(rest, spare)
+  }
+
+  claim if succeeds {
+    is_done_or_skipped(result.steps, result.skipped, batch, held)
+  }
+
+  claim if succeeds {
+    loses_nothing(result.steps, held) and is_reversible(result.steps, held)
   }
 
   source_of = check_batch(batch, spare)
@@ -90,7 +112,14 @@ fn skip_taken<Place: Key + Copy>(
   }
 
   proof skips_are_right(batch, held, source_of, going, skipped)
-  SkippingPlan { steps: plan(kept, spare), skipped }
+  proof rest_has_no_problems(batch, spare, held, skipped)
+  steps = plan(kept, spare)
+
+  proof skipped_are_left_alone(steps, batch, spare, held, skipped)
+  proof spare_is_for_cycles(steps, kept, spare)
+  proof checked_plan_is_reversible(steps, kept, spare, held)
+  proof reversible_steps_lose_nothing(steps, held)
+  SkippingPlan { steps, skipped }
 }
 
 // Given the source of each destination, drops the destinations whose values have nowhere to go.

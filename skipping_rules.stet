@@ -61,3 +61,21 @@ pub spec fn is_safe_choice<Place: Key>(
 ) -> Bool {
   transfers_are_safe(choice, held) and every transfer in choice { batch.has(transfer) }
 }
+
+// Whether, after the steps, a skipped transfer's destination has its own value and not its
+// source's, and every other transfer's destination has its source's.
+pub spec fn is_done_or_skipped<Place: Key + Copy>(
+  steps: [Transfer<Place>],
+  skipped: [Int],
+  batch: [Transfer<Place>],
+  held: [Place],
+) -> Bool {
+  every at, transfer in batch {
+    value = value_after(steps, held, transfer.to)
+    if skipped.has(at) {
+      value == some(transfer.to) and transfer.to != transfer.from
+    } else {
+      value == some(transfer.from)
+    }
+  }
+}

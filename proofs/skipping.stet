@@ -155,3 +155,39 @@ proof fn what_remains<Place: Key + Copy>(batch: [Transfer<Place>], skipped: [Int
 
   if batch.size > 0 { what_remains(batch[..batch.size - 1], skipped) }
 }
+
+// A checked plan would accept the transfers that remain.
+proof fn rest_has_no_problems<Place: Key + Copy>(
+  batch: [Transfer<Place>],
+  spare: Place,
+  held: [Place],
+  skipped: [Int],
+) {
+  require is_allowed(batch, spare), can_skip(batch, spare, held), skips_taken(skipped, batch, held)
+
+  spec kept = remaining(batch, skipped)
+  claim is_allowed(kept, spare), has_no_problems(kept, spare, held)
+
+  what_remains(batch, skipped)
+  prove every transfer in kept { batch.has(transfer) }
+  prove every cycle: List<Place> { is_cycle(cycle, batch) or not is_cycle(cycle, kept) }
+}
+
+// No transfer that remains reads or writes a skipped transfer's destination.
+proof fn skipped_are_left_alone<Place: Key + Copy>(
+  steps: [Transfer<Place>],
+  batch: [Transfer<Place>],
+  spare: Place,
+  held: [Place],
+  skipped: [Int],
+) {
+  require is_allowed(batch, spare), can_skip(batch, spare, held)
+  require skips_taken(skipped, batch, held), skips_fewest(skipped, batch, held)
+  require has_outcome(steps, remaining(batch, skipped), spare, true)
+  claim is_done_or_skipped(steps, skipped, batch, held)
+
+  what_remains(batch, skipped)
+  prove every at, transfer in batch { transfer.from != transfer.to or not skipped.has(at) } by {
+    prove transfer.from != transfer.to or is_safe_choice([transfer], batch, held)
+  }
+}
