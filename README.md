@@ -1,5 +1,5 @@
 # moveplan
-Turns a batch of simultaneous renames, moves and copies into safe single steps, using one spare place to break cycles. It suits a bulk file renamer, or a compiler that shuffles registers before a call. It only plans, and you perform the steps. It can also check a batch against what exists, and work out the way back from any step.
+Turns a batch of simultaneous renames, moves and copies into safe single steps, using one spare place to break cycles. It suits a bulk file renamer, or a compiler that shuffles registers before a call. It only plans, and you perform the steps. It can also check a batch against what exists, skip the transfers whose destinations are taken, and work out the way back from any step.
 
 Add it to your project with `stet add DIR local/moveplan`, where DIR is this folder.
 
@@ -17,7 +17,7 @@ copy b backup
 move b a
 move spare b
 ```
-demo/main.stet also shuffles registers, explains refusals and undoes a batch.
+demo/main.stet also shuffles registers, explains refusals, undoes a batch and skips a file.
 
 ## Using it
 | Name | What it is |
@@ -85,6 +85,35 @@ undo: move 3 2
 - Each step back moves a value or removes a copy, and none makes a copy. None writes to a place that holds something, or reads or removes an empty one. They touch only places that the done steps wrote to or emptied, and there are no more of them than were done.
 - Both calls take any type of place that `plan` does, and time and memory in line with their input. Checking a million numbered transfers takes about 0.5 s, and their way back under 0.1 s.
 
+## Skipping destinations that are taken
+```stet
+import local/moveplan { Transfer, plan_skipping }
+
+fn main() {
+  batch = [Transfer.move("a", "x"), Transfer.move("b", "y"), Transfer.move("c", "z")]
+  answer = plan_skipping(batch, "spare", ["a", "b", "c", "y"])
+  for step in answer.steps { Console.print("{step.kind} {step.from} {step.to}") }
+  for at in answer.skipped { Console.print("skipped {batch[at].from}: {batch[at].to} is taken") }
+}
+```
+```text
+move a x
+move c z
+skipped b: y is taken
+```
+
+| Name | What it is |
+|-|-|
+| `plan_skipping(batch, spare, held)` | A checked plan that leaves out each move or copy that would lose the value at its destination. It returns a `SkippingPlan`, or fails as `plan_checked` does, but never with a `:lost_value`. |
+| `SkippingPlan` | Its `steps` are those that the batch gets with the skipped transfers left out, and `way_back` can undo them. Its `skipped` has the numbers of those transfers in rising order, with a repeated one under each of its numbers. |
+
+- A transfer is skipped if its destination holds something, and isn't the source of any transfer that goes ahead.
+- **So one skip can cause others.** If you move 1 to 2 and 2 to 3, and 3 is taken, then 2 stays where it is, and the move onto it is skipped too. A cycle and a transfer to itself are never skipped.
+- Skipping every transfer isn't a failure, and gives no steps.
+- A clash, a missing source or a spare in use still refuses the whole batch, even if the transfer at fault would have been skipped.
+- Every number, in a refusal too, counts in the batch as you gave it.
+- It takes any type of place that `plan` does, and time and memory in line with its input. A million numbered transfers take about a second.
+
 ## What's proved
 For every batch:
 - After the steps, each destination holds what its source held at the start. Apart from the spare, any other place is empty if it was moved, and otherwise is as it was. If you perform every step as a copy, the same holds, except that nothing is emptied.
@@ -100,7 +129,7 @@ For every batch:
 These are the claims on `plan`, whose terms are defined in rules.stet.
 
 For every batch and every list of held places:
-- A checked plan is refused exactly when there's a clash or a problem. A clash is the one that `plan` reports, and comes alone. Otherwise the problems given are all real, with none left out or repeated, each at its first transfer and in order.
+- `plan_checked` refuses exactly when there's a clash or a problem. A clash is the one that `plan` reports, and comes alone. Otherwise the problems given are all real, with none left out or repeated, each at its first transfer and in order.
 - An accepted batch gets the steps that `plan` gives, and each of them reads a place that holds something.
 - After each step, forward or back, everything that was held at the start is still held somewhere.
 - After any number of steps, the way back leaves every place, the spare included, exactly as it started. No step back writes to a place that holds something, or reads or removes an empty one.
@@ -110,16 +139,27 @@ For any steps at all:
 
 Both calls always end, and never panic, with the same exceptions as `plan`. These are the claims on `plan_checked` and `way_back`, whose terms are defined in checked_rules.stet.
 
+For a plan that skips, with any batch and any list of held places:
+- It's refused exactly for a clash, a missing source or a spare in use. The refusal is the one that `plan_checked` gives, without its lost values.
+- A transfer is skipped exactly when its destination holds something and isn't the source of any that goes ahead. No choice of the batch's transfers could have included a skipped one without a lost value. The numbers are in range and rising.
+- `plan_checked` would accept the transfers that remain, and give them the same steps. So a batch that it accepts as it stands gets the same steps, with nothing skipped.
+- After the steps, a skipped transfer's destination has the value that it had, which isn't its source's. Every other transfer's destination has its source's value.
+- No step loses a value, and the way back restores every place after any number of steps, as above.
+- It always ends, and never panics, with the same exceptions as `plan`.
+
+These are the claims on `plan_skipping`, whose terms are defined in skipping_rules.stet.
+
 ### Where the proofs stop
 - Stet proves them for one type of place at a time. Here that's Int, Text, a record, a variant with fields and a type that contains itself, which are in proved.stet, and Str and, for `plan`, the demo's registers. To have a rule proved for your own type, claim it on your function that calls `plan`, as in `claim if succeeds { moveplan.moves_away_first(result, batch) }`.
 - They take your places to be independent, and each step to be performed in full or not at all. For a checked plan, they also take `held` to be true, each move to empty its source, and nothing else to change the places. Nothing checks any of that.
 - They set no limit on time or memory, which are only tested.
 
 ## What's only tested
-- A batch gets the same steps, Clash, problems and way back, whatever type its places are. That's tried on records, variants, optionals and a type that contains itself.
+- A batch gets the same steps, Clash, problems, skipped transfers and way back, whatever type its places are. That's tried on records, variants, optionals and a type that contains itself.
 - Every cycle goes through the spare, even if a copy of one of its values could have served instead.
 - `Transfer.move` and `Transfer.copy` build the transfers that they name, the messages of a Clash, a Problem and a BadCount are worded as they should be, and a BadCount has the right numbers.
 - Steps that were saved as JSON can be read back and undone.
-- The work of planning grows in line with the batch. tests/growth.tests counts it for numbered places in seven shapes, with repeated transfers and with a late clash, and allows nine times the work for eight times the batch. It does the same for checking a batch and for the way back, in those shapes, and for a refusal with a problem at every place.
+- The work of planning grows in line with the batch. tests/growth.tests counts it for numbered places in seven shapes, with repeated transfers and with a late clash, and allows nine times the work for eight times the batch. It does the same for checking a batch, for skipping and for the way back, in those shapes, and for a refusal with a problem at every place.
 - A batch of a million transfers is planned within 20 s of CPU time and 1 GiB. test/large.stet tries six shapes, whose steps it performs, and a cycle each of large numbers, file names, records and variants, whose steps it counts.
 - A million numbered transfers are checked, or refused, or given a way back, within 10 s of CPU time and 1 GiB each. test/large_checked.stet tries a cycle of moves, a cycle of copies and swaps, and performs their steps and their ways back.
+- A million numbered transfers are planned with skipping within the same limits. That script tries a batch with every other destination taken, and a chain in each direction that's skipped from end to end.

@@ -1,8 +1,9 @@
 // A program that uses the package. It prints the commands that would rename some files, the
 // instructions that would shuffle some registers, and why a third batch is refused. Then it checks
-// two batches against the files that exist, and prints how to undo the one that's accepted.
+// two batches against the files that exist, and prints how to undo the one that's accepted. Last,
+// it moves some files into a folder where one of their names is taken.
 
-import moveplan { Clash, Problem, Problems, Transfer, plan, plan_checked, way_back }
+import moveplan { Clash, Problem, Problems, Transfer, plan, plan_checked, plan_skipping, way_back }
 
 fn print_renames(batch: [Transfer<Str>]) {
   steps = plan(batch, "spare.tmp") catch clash {
@@ -57,6 +58,15 @@ fn explain_problem(problem: Problem, batch: [Transfer<Str>]) -> Text {
   }
 }
 
+// Prints the commands for the moves that can go ahead, and names the files that stay behind.
+fn print_skipping(batch: [Transfer<Str>], existing: [Str]) {
+  answer = plan_skipping(batch, "spare.tmp", existing)
+  for step in answer.steps { Console.print("mv {step.from} {step.to}") }
+  for at in answer.skipped {
+    Console.print("skipped: {batch[at].from}, as {batch[at].to} exists")
+  }
+}
+
 fn main() {
   print_renames([
     Transfer.move("draft.txt", "final.txt"),
@@ -70,4 +80,7 @@ fn main() {
   renumber = [Transfer.move("1.jpg", "2.jpg"), Transfer.move("2.jpg", "3.jpg")]
   print_undo(renumber, ["2.jpg", "3.jpg"])
   print_undo([renumber[0], Transfer.copy("1.jpg", "cover.jpg")], ["1.jpg"])
+
+  archive = [Transfer.move("1.jpg", "old/1.jpg"), Transfer.move("2.jpg", "old/2.jpg")]
+  print_skipping(archive, ["1.jpg", "2.jpg", "old/1.jpg"])
 }

@@ -1,6 +1,6 @@
 import system { FakeLog, FakeStdout }
 
-test "the demo swaps two files, rotates three registers, explains refusals and undoes a batch" {
+test "the demo swaps two files, rotates three registers, explains refusals, undoes and skips" {
   var stdout = FakeStdout.new()
   code = with Console = edit stdout, Log = FakeLog.new() { main() }
   expect code == 0
@@ -18,5 +18,7 @@ test "the demo swaps two files, rotates three registers, explains refusals and u
     "refused: 3.jpg would be lost",
     "undo: mv 2.jpg 1.jpg",
     "undo: rm cover.jpg",
+    "mv 2.jpg old/2.jpg",
+    "skipped: 1.jpg, as old/1.jpg exists",
   ]
 }
