@@ -60,7 +60,6 @@ pub fn plan_skipping<Place: Key + Copy>(
   steps = plan_checked(batch, spare, held) catch Problems(found) {
     others = found.all.filter(problem => problem is not :lost_value(_))
     proof other_problems_decide(others, batch, spare, held)
-    proof others_are_in_order(found.all)
     if not others.is_empty() { fail Problems { all: others } }
     return skip_taken(batch, spare, held)
   }
@@ -102,10 +101,11 @@ fn skip_taken<Place: Key + Copy>(
   going = without_taken(source_of, held)
   var kept = List<Transfer<Place>>(), skipped = List<Int>()
   for at, transfer in batch {
-    invariant every done in kept { batch.has(done) }
     invariant are_rising(skipped, at)
-    invariant every i in 0..at { skipped.has(i) == not going.has(batch[i].to) }
     invariant kept == remaining(batch[..at], skipped)
+
+    // A transfer is skipped just when its destination was dropped, so its repeats are too.
+    invariant every i in 0..at { skipped.has(i) == not going.has(batch[i].to) }
 
     proof later_skips_are_ignored(batch[..at], skipped, at)
     if going.has(transfer.to) { kept.push(transfer) } else { skipped.push(at) }

@@ -22,23 +22,6 @@ proof fn other_problems_decide<Place: Key + Copy>(
   prove others.has(:spare_in_use) == (held.has(spare) and has_cycle(batch))
 }
 
-proof fn last_comes_last(problems: [Problem]) {
-  require are_in_order(problems)
-  claim every at in 0..problems.size - 1 { comes_before(problems[at], problems[problems.size - 1]) }
-
-  if problems.size > 1 { last_comes_last(problems[..problems.size - 1]) }
-}
-
-proof fn others_are_in_order(problems: [Problem]) {
-  require are_in_order(problems)
-  claim are_in_order(problems.filter(problem => problem is not :lost_value(_)))
-
-  if problems.size > 0 {
-    others_are_in_order(problems[..problems.size - 1])
-    last_comes_last(problems)
-  }
-}
-
 // Whether `going` has some of the entries of `source_of`, and each destination that it lacks holds
 // something and isn't a source in it.
 spec fn drops_only_taken<Place: Key>(
@@ -143,7 +126,6 @@ proof fn skips_are_right<Place: Key + Copy>(
 
   kept = remaining(batch, skipped)
   what_remains(batch, skipped)
-  prove has_all(going, kept)
   prove every _, from in going { is_source(kept, from) }
 }
 
@@ -169,8 +151,6 @@ proof fn rest_has_no_problems<Place: Key + Copy>(
   claim is_allowed(kept, spare), has_no_problems(kept, spare, held)
 
   what_remains(batch, skipped)
-  prove every transfer in kept { batch.has(transfer) }
-  prove every cycle: List<Place> { is_cycle(cycle, batch) or not is_cycle(cycle, kept) }
 }
 
 // No transfer that remains reads or writes a skipped transfer's destination.
