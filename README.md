@@ -115,43 +115,42 @@ skipped b: y is taken
 - It takes any type of place that `plan` does, and time and memory in line with its input. A million numbered transfers take about a second.
 
 ## What's proved
-For every batch:
-- After the steps, each destination holds what its source held at the start. Apart from the spare, any other place is empty if it was moved, and otherwise is as it was. If you perform every step as a copy, the same holds, except that nothing is emptied.
-- No step reads a place that has been emptied, or the spare's old contents. The spare ends up with none of the batch's values, unless you perform moves as copies.
-- One step writes to each destination that has a source other than itself. Every other step saves a place that's in a cycle to the spare, and there's at most one of those for each cycle.
+All four calls always end and never panic, unless they run out of memory, or a place of a type that contains itself is nested so deeply that comparing or hashing it overflows the stack.
+
+For `plan`, with any batch:
+- After the steps, each destination holds what its source held at the start. Apart from the spare, any other place is empty if it was moved, and otherwise is as it was.
+- No step reads a place that has been emptied, or the spare's old contents. The spare ends up with none of the batch's values.
+- One step writes to each destination that has a source other than itself. The only extra steps save a place in a cycle to the spare, at most once for each cycle.
 - A step between two of your places has the source and the destination of one of the batch's transfers. So a copy is never read from another copy, unless that's in the spare.
-- A move between two of your places is one that the batch asked for, and the last that it asked for from that source. The same goes for a move that's made in two steps, by way of the spare.
-- A place that the batch moves away is empty by the time that it's written to. The spare is empty again before each cycle after the first is saved to it, and at the end if it was used. Neither holds if you perform moves as copies.
+- A value is moved between two of your places only if the batch asks for that move, even when it goes by way of the spare. If the batch moves one source to several other places, only the last of those can stay a move.
+- A place that the batch moves away is empty by the time that it's written to. Once the spare has been used, it's emptied before it's used again, and before the plan ends.
 - A batch is refused exactly when it sends two different sources to one destination or mentions the spare, and the Clash points to transfers that do.
-- Of several clashes, the one that's complete earliest is reported. A pair starts at the first transfer to its destination, and a transfer that clashes in both ways is reported for mentioning the spare.
-- Planning always ends, and never panics, unless it runs out of memory, or a place is nested so deeply that comparing or hashing it overflows the stack. That takes a type that contains itself.
+- The Clash is at the first transfer that mentions the spare or clashes with an earlier one. If it does both, it's reported for the spare. If it clashes with several, the first of them is named.
 
-These are the claims on `plan`, whose terms are defined in rules.stet.
+If you perform every step as a copy, each destination still gets its value. Nothing is emptied, so your other places stay as they were, and the spare keeps the last value that was saved to it.
 
-For every batch and every list of held places:
-- `plan_checked` refuses exactly when there's a clash or a problem. A clash is the one that `plan` reports, and comes alone. Otherwise the problems given are all real, with none left out or repeated, each at its first transfer and in order.
+For `plan_checked`, with any batch and any list of held places:
+- It refuses exactly when there's a clash or a problem. A clash is the one that `plan` reports, and comes alone. Otherwise the problems given are all real, with none left out or repeated, each at its first transfer and in order.
 - An accepted batch gets the steps that `plan` gives, and each of them reads a place that holds something.
 - After each step, forward or back, everything that was held at the start is still held somewhere.
 - After any number of steps, the way back leaves every place, the spare included, exactly as it started. No step back writes to a place that holds something, or reads or removes an empty one.
 
-For any steps at all:
-- The way back is refused exactly when the count is out of range. It touches only places that the done steps wrote to or emptied, and has no more steps than were done.
+For `plan_skipping`, with any batch and any list of held places:
+- It refuses exactly when there's a clash, a missing source or a spare in use. The refusal is the one that `plan_checked` gives, without its lost values.
+- A transfer is skipped exactly when its destination holds something and isn't the source of any that goes ahead. The skipped numbers are in range and rising.
+- It skips no more than it has to: `plan_checked` would refuse any selection of the batch's transfers that included a skipped one.
+- `plan_checked` would accept the transfers that remain, and give them the same steps. So its rules about losing nothing and the way back hold here too, and a batch that it accepts as it stands has nothing skipped.
+- After the steps, a skipped transfer's destination still has its old value, and every other transfer's destination has its source's. A skipped transfer's source isn't promised to stay as it was, since another transfer from it may go ahead.
 
-Both calls always end, and never panic, with the same exceptions as `plan`. These are the claims on `plan_checked` and `way_back`, whose terms are defined in checked_rules.stet.
+For `way_back`, with any steps at all:
+- It refuses exactly when the count is out of range. It touches only places that the done steps wrote to or emptied, and has no more steps than were done.
 
-For a plan that skips, with any batch and any list of held places:
-- It's refused exactly for a clash, a missing source or a spare in use. The refusal is the one that `plan_checked` gives, without its lost values.
-- A transfer is skipped exactly when its destination holds something and isn't the source of any that goes ahead. No choice of the batch's transfers could have included a skipped one without a lost value. The numbers are in range and rising.
-- `plan_checked` would accept the transfers that remain, and give them the same steps. So a batch that it accepts as it stands gets the same steps, with nothing skipped.
-- After the steps, a skipped transfer's destination has the value that it had, which isn't its source's. Every other transfer's destination has its source's value.
-- No step loses a value, and the way back restores every place after any number of steps, as above.
-- It always ends, and never panics, with the same exceptions as `plan`.
-
-These are the claims on `plan_skipping`, whose terms are defined in skipping_rules.stet.
+These are the claims on the four functions. Their terms are defined in rules.stet, checked_rules.stet and skipping_rules.stet.
 
 ### Where the proofs stop
-- Stet proves them for one type of place at a time. Here that's Int, Text, a record, a variant with fields and a type that contains itself, which are in proved.stet, and Str and, for `plan`, the demo's registers. To have a rule proved for your own type, claim it on your function that calls `plan`, as in `claim if succeeds { moveplan.moves_away_first(result, batch) }`.
-- They take your places to be independent, and each step to be performed in full or not at all. For a checked plan, they also take `held` to be true, each move to empty its source, and nothing else to change the places. Nothing checks any of that.
+- Stet proves them for one type of place at a time. Here that's Int, Text, Str, and the three sample types in proved.stet: a record, a variant with fields and a type that contains itself. To have a rule proved for your own type, claim it on your function that calls `plan`, as in `claim if succeeds { moveplan.moves_away_first(result, batch) }`.
+- They assume that your places are independent, and that each step is performed in full or not at all. For a checked plan, skipping or not, they also assume that `held` is right, that each move empties its source, and that nothing else changes the places. Nothing checks any of that.
+- They assume that the count you give `way_back` is exactly the number of steps that were done. **If it's even one short, the way back may remove a value's only copy.** That can happen after a crash between performing a step and saving the count.
 - They set no limit on time or memory, which are only tested.
 
 ## What's only tested
