@@ -65,3 +65,25 @@ test "steps that were saved can be undone another day" {
   journal = json.decode<Journal>(saved)
   expect way_back(journal.steps, journal.done) == [:move("a", "c"), :move("b", "a")]
 }
+
+// Writes out the way back for a caller who has saved a count, and can see which places are held.
+fn recovered(steps: [Transfer<Str>], done: Int, _held: [Str]) -> Text {
+  way_back(steps, done).map(written).join(" ")
+}
+
+test "a move that finished before its count was saved is undone too" {
+  steps = [Transfer.copy("a", "b"), Transfer.move("c", "a")]
+  expect recovered(steps, 1, ["a", "b"]) == "a>c b>a"
+  expect recovered(steps, 1, ["a", "b", "c"]) == "-b"
+}
+
+test "a copy onto a held place is undone whether it was finished, cut short or never begun" {
+  steps = [Transfer.copy("a", "b"), Transfer.copy("c", "a")]
+  expect recovered(steps, 1, ["a", "b", "c"]) == "-a b>a"
+}
+
+test "a swap by copies is undone from an exact count, or one that's one short" {
+  steps = [Transfer.copy("a", "t"), Transfer.copy("b", "a"), Transfer.move("t", "b")]
+  expect recovered(steps, each(1, 2), ["a", "b", "t"]) == "-a t>a"
+  expect recovered(steps, each(2, 3), ["a", "b"]) == "b>t a>b t>a"
+}
