@@ -1,6 +1,8 @@
 // Performs plans on a row of numbered places, and compares them with doing the batch all at once.
 
-import moveplan { Clash, Problem, Problems, Transfer, plan, plan_checked, plan_skipping, way_back }
+import moveplan {
+  Clash, Problem, Problems, StepBack, Transfer, plan, plan_checked, plan_skipping, way_back,
+}
 
 const place_count = 7
 const spare = 0
@@ -179,18 +181,30 @@ fn check_checked_plan(batch: [Transfer<Int>], held: [Int]) {
   _ = perform_and_undo(steps, held)
 }
 
-// Returns what the places hold after the steps, having tried the way back from each of them.
+// What a copy that was cut short leaves at its destination. It's no place's value.
+const junk = -1
+
+// Returns what the places hold after the steps, having tried the way back from each of them, and
+// from a crash before, during and after each.
 fn perform_and_undo(steps: [Transfer<Int>], held: [Int]) -> List<Int?> {
   var places = holding(held)
   for at, step in steps {
     check_way_back(steps, at, places, held)
+    check_crash(steps, at, places, held)
+    if step.kind == :copy {
+      places[step.to] = junk
+      check_crash(steps, at, places, held)
+    }
+
     expect places[step.from] is not none
     places[step.to] = places[step.from]
     if step.kind == :move { places[step.from] = none }
     expect keeps_every_value(places, held)
+    check_crash(steps, at, places, held)
   }
 
   check_way_back(steps, steps.size, places, held)
+  check_crash(steps, steps.size, places, held)
   places
 }
 
@@ -217,6 +231,31 @@ fn check_way_back(steps: [Transfer<Int>], done: Int, reached: [Int?], held: [Int
       }
     }
 
+    expect keeps_every_value(places, held)
+  }
+
+  expect places == holding(held)
+}
+
+// Performs a step back, which has to find a value to move or remove, and mustn't replace one.
+fn go_back(edit places: List<Int?>, step: StepBack<Int>) {
+  match step {
+    :move(from, to) => {
+      expect places[from] is not none and places[to] is none
+      places.swap(from, to)
+    }
+    :remove(place) => {
+      expect places[place] is not none
+      places[place] = none
+    }
+  }
+}
+
+// `saved` is the last count that was saved before a crash, and `left` is what the places then hold.
+fn check_crash(steps: [Transfer<Int>], saved: Int, left: [Int?], held: [Int]) {
+  var places = copy left
+  for step in way_back(steps, saved) {
+    go_back(edit places, step)
     expect keeps_every_value(places, held)
   }
 
