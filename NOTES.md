@@ -10,7 +10,7 @@
 4. The spare's old contents are never read, and it holds nothing needed at the end. Once it's been used, it's emptied before it's used again, and before the plan ends.
 5. A batch is refused exactly when it sends two different sources to one destination or mentions the spare, and the refusal points to transfers that really do so.
 6. A step between two of the caller's places is one that the batch asked for, though a move may become a copy. A place that the batch moves away is empty when it's written to.
-7. A plan, a checked plan (skipping or not) and a way back each take time and memory in line with their input, whatever its shape. They take any type of place that can be a Map's key and be copied.
+7. A plan, a checked plan (skipping or not) and a way back (checked or not) each take time and memory in line with their input, whatever its shape. They take any type of place that can be a Map's key and be copied.
 8. A checked plan that doesn't skip is refused exactly when there's a clash or a problem. A clash is given alone, and is the one that `plan` gives. Otherwise the problems given are all real, with none left out. They are:
    - a missing source: a transfer's source is empty, even if another transfer writes to it, or it's sent to itself
    - a lost value: a transfer's destination holds something, and isn't the source of any transfer
@@ -19,13 +19,15 @@
 10. A checked plan never loses a value, whether or not it skips. After each step, forward or back, everything that was held at the start is still held somewhere.
 11. After any number of a checked plan's steps, the way back leaves every place, the spare included, exactly as it started. It needs only the steps and that number.
 12. A step back moves a value or removes a copy. It never writes to a place that holds something, or reads or removes an empty one, and it touches only places that the done steps wrote to or emptied. There are no more steps back than were done.
-13. Whatever steps it's given, the way back ends without crashing. It refuses a count below zero or above the number of steps.
+13. Whatever steps it's given, a way back (checked or not) ends without crashing. It refuses a count below zero or above the number of steps, whatever is held.
 14. Programs that import the package keep building, even those that handle every case. So `Kind` and `Clash` get no new cases, and `plan` fails only with a Clash.
 15. A checked plan that skips leaves out a transfer exactly when its destination holds something and isn't the source of any transfer that goes ahead. It skips no more than that forces, so a cycle and a transfer to itself always go ahead.
 16. In a batch that it accepts, each transfer is either carried out or listed as skipped, never both. The list is in rising order, and has each number of a repeated transfer.
 17. A skipped transfer's destination keeps the value that it had.
 18. It refuses a batch for the same clash, missing sources and spare in use as rule 8, even in a transfer that would be skipped, and never for a lost value. Every number counts in the batch as it was given.
 19. A batch that's accepted without skipping gets the same steps with it, and nothing is skipped.
+20. If its count is exact or one short, and nothing else has changed the places, the checked way back restores every place exactly. That's so even if the step after the counted ones was a copy that left junk at its destination.
+21. The steps say which places should be held at each point. One that they first name as a source starts held, and one first named as a destination starts empty. The checked way back compares only the places that some step names, done or not. If they're as the step after the counted ones would leave them, its answer is the way back from the count plus one.
 
 ## Other rules
 - A transfer from a place to itself takes no step, but that place is still a destination. So it keeps its value even if it's also moved elsewhere, and sending another source to it is a clash.

@@ -3,7 +3,7 @@
 
 pub module
 
-part checked, skipping, back, rules, checked_rules, skipping_rules
+part checked, skipping, back, checked_back, rules, checked_rules, skipping_rules
 part proofs/plan, proofs/places, proofs/cycles, proofs/moves, proofs/empty
 part proofs/spare, proofs/problems, proofs/reversible, proofs/back, proofs/skipping
 

@@ -1,7 +1,7 @@
 // Examples of undoing a checked plan. The spare is "t".
 
 import json { Json }
-import moveplan { BadCount, StepBack, Transfer, plan_checked, way_back }
+import moveplan { BadCount, StepBack, Transfer, plan_checked, way_back, way_back_checked }
 
 // Writes out the way back from a batch whose sources are held, with > for a move and - for removal.
 fn undone(batch: [Transfer<Str>], done: Int) -> Text {
@@ -66,9 +66,9 @@ test "steps that were saved can be undone another day" {
   expect way_back(journal.steps, journal.done) == [:move("a", "c"), :move("b", "a")]
 }
 
-// Writes out the way back for a caller who has saved a count, and can see which places are held.
-fn recovered(steps: [Transfer<Str>], done: Int, _held: [Str]) -> Text {
-  way_back(steps, done).map(written).join(" ")
+// Writes out the checked way back, from a saved count and the places that are held now.
+fn recovered(steps: [Transfer<Str>], done: Int, held: [Str]) -> Text {
+  way_back_checked(steps, done, held).map(written).join(" ")
 }
 
 test "a move that finished before its count was saved is undone too" {

@@ -2,6 +2,7 @@
 
 import moveplan {
   Clash, Problem, Problems, StepBack, Transfer, plan, plan_checked, plan_skipping, way_back,
+  way_back_checked,
 }
 
 const place_count = 7
@@ -163,6 +164,10 @@ fn holding(held: [Int]) -> List<Int?> {
   List.filled_by(place_count, place => if held.has(place) { some(place) } else { none })
 }
 
+fn held_in(places: [Int?]) -> List<Int> {
+  List.filled_by(place_count, place => place).filter(place => places[place] is not none)
+}
+
 fn keeps_every_value(places: [Int?], held: [Int]) -> Bool { held.all(value => places.has(value)) }
 
 fn check_checked_plan(batch: [Transfer<Int>], held: [Int]) {
@@ -254,7 +259,7 @@ fn go_back(edit places: List<Int?>, step: StepBack<Int>) {
 // `saved` is the last count that was saved before a crash, and `left` is what the places then hold.
 fn check_crash(steps: [Transfer<Int>], saved: Int, left: [Int?], held: [Int]) {
   var places = copy left
-  for step in way_back(steps, saved) {
+  for step in way_back_checked(steps, saved, held_in(left)) {
     go_back(edit places, step)
     expect keeps_every_value(places, held)
   }
