@@ -87,3 +87,18 @@ test "a swap by copies is undone from an exact count, or one that's one short" {
   expect recovered(steps, each(1, 2), ["a", "b", "t"]) == "-a t>a"
   expect recovered(steps, each(2, 3), ["a", "b"]) == "b>t a>b t>a"
 }
+
+test "a copy isn't removed once its source is gone" {
+  expect recovered([Transfer.copy("a", "b")], 1, ["b"]) fails _
+}
+
+test "moves aren't undone twice" {
+  steps = [Transfer.move("2", "3"), Transfer.move("1", "2")]
+  expect recovered(steps, 2, ["3", "x", "2", "3"]) == "2>1 3>2"
+  expect recovered(steps, 2, ["1", "2"]) fails _
+}
+
+test "a move that was counted but not done is refused" {
+  steps = [Transfer.copy("a", "b"), Transfer.move("c", "a")]
+  expect recovered(steps, 2, ["a", "b", "c"]) fails _
+}
