@@ -294,6 +294,31 @@ test "a checked plan is refused for the same clash as a plain one" (
   check_checked_plan(batch, held.map(place => Int(place)))
 }
 
+// Tries a checked plan's steps with every count, and every choice of held places below `end`.
+fn check_any_undo(batch: [Transfer<Int>], end: Int) {
+  steps = plan_checked(batch, spare, batch.map(transfer => transfer.from))
+  for choice in 0..1 << end {
+    held = List.filled_by(end, place => place).filter(place => ((choice >> place) & 1) == 1)
+    for done in 0..=steps.size {
+      back = way_back_checked(steps, done, held) catch _ { continue }
+      var places = holding(held)
+      for step in back { go_back(edit places, step) }
+    }
+  }
+}
+
+test "a way back that's accepted fits the held places, for every batch on four places" {
+  check_any_undo(each_small_batch(), 5)
+}
+
+test "a way back that's accepted fits the held places, for batches in any order" (
+  source_of: [OrdinaryPlace; place_count],
+  picks: List<(moveplan.Kind, OrdinaryPlace)>,
+) {
+  batch = picks.map(((kind, to)) => Transfer<Int> { kind, from: source_of[to], to })
+  check_any_undo(batch, place_count)
+}
+
 test "there's a way back from any steps at all, for each count that's in range" (
   picks: List<(moveplan.Kind, AnyPlace, AnyPlace)>,
 ) {
