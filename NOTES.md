@@ -20,14 +20,16 @@
 11. After any number of a checked plan's steps, the way back leaves every place, the spare included, exactly as it started. It needs only the steps and that number.
 12. A step back moves a value or removes a copy. It never writes to a place that holds something, or reads or removes an empty one, and it touches only places that the done steps wrote to or emptied. There are no more steps back than were done.
 13. Whatever steps it's given, a way back (checked or not) ends without crashing. It refuses a count below zero or above the number of steps, whatever is held.
-14. Programs that import the package keep building, even those that handle every case. So `Kind` and `Clash` get no new cases, and `plan` fails only with a Clash.
+14. Programs that import the package keep building, even those that handle every case. So `Kind` and `Clash` get no new cases, `plan` fails only with a Clash, and `way_back` only with a BadCount.
 15. A checked plan that skips leaves out a transfer exactly when its destination holds something and isn't the source of any transfer that goes ahead. It skips no more than that forces, so a cycle and a transfer to itself always go ahead.
 16. In a batch that it accepts, each transfer is either carried out or listed as skipped, never both. The list is in rising order, and has each number of a repeated transfer.
 17. A skipped transfer's destination keeps the value that it had.
 18. It refuses a batch for the same clash, missing sources and spare in use as rule 8, even in a transfer that would be skipped, and never for a lost value. Every number counts in the batch as it was given.
 19. A batch that's accepted without skipping gets the same steps with it, and nothing is skipped.
 20. If its count is exact or one short, and nothing else has changed the places, the checked way back restores every place exactly. That's so even if the step after the counted ones was a copy that left junk at its destination.
-21. The steps say which places should be held at each point. One that they first name as a source starts held, and one first named as a destination starts empty. The checked way back compares only the places that some step names, done or not. If they're as the step after the counted ones would leave them, its answer is the way back from the count plus one.
+21. The steps say which places should be held at each point. One that they first name as a source starts held, and one first named as a destination starts empty. The checked way back compares only the places that some step names, done or not. If they're as the step after the counted ones would leave them, its answer is the way back from the count plus one. Otherwise, if they're as the counted steps leave them, it's the way back from the count.
+22. Otherwise it's refused. The refusal identifies each place that isn't as the counted steps leave it, once, in the order that the steps first name them, source before destination.
+23. For a checked plan's steps, whatever the count and held places, a checked way back that's accepted never writes to a held place, or reads or removes an empty one.
 
 ## Other rules
 - A transfer from a place to itself takes no step, but that place is still a destination. So it keeps its value even if it's also moved elsewhere, and sending another source to it is a clash.

@@ -1,27 +1,67 @@
 // Checks a saved count against the places that hold something, so that it's safe to undo after a
-// crash.
+// crash, or some time later.
 
 part of moveplan
 
+pub type Side = source | destination
+
+// A place that's held when the counted steps leave it empty, or the other way around. It's given by
+// the first step that names it, since a failure can't hold a place that borrows, such as a Str.
+pub data Mismatch { at: Int, side: Side, is_held: Bool }
+
+// The place itself. `steps` are those whose way back was refused.
+pub fn Mismatch.place<Place: Copy>(self, steps: [Transfer<Place>]) -> Place {
+  require 0 <= @at < steps.size
+
+  match @side {
+    :source => steps[@at].from
+    :destination => steps[@at].to
+  }
+}
+
+Mismatch is Shown {
+  fn text(self) -> Text {
+    state = if @is_held { "held, but should be empty" } else { "empty, but should be held" }
+    "the {@side} of step {@at} is {state}"
+  }
+}
+
+// Each place that isn't as the counted steps leave it, in the order that the steps first name them.
+// A step names its source before its destination.
+pub data Mismatches { all: List<Mismatch> }
+
+Mismatches is Shown {
+  fn text(self) -> Text { @all.map(mismatch => "{mismatch}").join("; ") }
+}
+
 // Like `way_back`, but `done` only counts the steps that are known to have finished, and the next
 // may have finished too, or be a copy that was cut short. `held` has the places that hold something
-// now, in any order.
+// now, in any order. It refuses unless those fit the counted steps, with or without the next.
 pub fn way_back_checked<Place: Key + Copy>(
   steps: [Transfer<Place>],
   done: Int,
   held: [Place],
-) -> List<StepBack<Place>> fails BadCount {
+) -> List<StepBack<Place>> fails BadCount | Mismatches {
   if done < 0 or done > steps.size { fail BadCount { done, step_count: steps.size } }
 
   // A copy onto a held place looks the same before, during and after. Undoing it is right in each
   // case, since that place's old value is held elsewhere, so the next step has to be tried first.
   full = Set.of(held)
-  if done < steps.size and is_as_left(steps, done + 1, full) { return way_back(steps, done + 1) }
+  if done < steps.size and mismatches_after(steps, done + 1, full).is_empty() {
+    return way_back(steps, done + 1)
+  }
+
+  mismatches = mismatches_after(steps, done, full)
+  if not mismatches.is_empty() { fail Mismatches { all: mismatches } }
   way_back(steps, done)
 }
 
-// Whether each place that the steps name is held or empty as the first `done` of them leave it.
-fn is_as_left<Place: Key + Copy>(steps: [Transfer<Place>], done: Int, full: Set<Place>) -> Bool {
+// Returns the places that any step names, and that aren't as the first `done` steps leave them.
+fn mismatches_after<Place: Key + Copy>(
+  steps: [Transfer<Place>],
+  done: Int,
+  full: Set<Place>,
+) -> List<Mismatch> {
   // Whether each place that those steps have filled or emptied is left held.
   var changed = Map<Place, Bool>()
   for step in steps[..done] {
@@ -30,16 +70,16 @@ fn is_as_left<Place: Key + Copy>(steps: [Transfer<Place>], done: Int, full: Set<
   }
 
   // Any other place is as it started, which is held if it's first named as a source.
-  var named = Set<Place>()
-  for step in steps {
+  var mismatches = List<Mismatch>(), named = Set<Place>()
+  for at, step in steps {
     if named.add(step.from) and full.has(step.from) != (changed.get(step.from) else true) {
-      return false
+      mismatches.push(Mismatch { at, side: :source, is_held: full.has(step.from) })
     }
 
     if named.add(step.to) and full.has(step.to) != (changed.get(step.to) else false) {
-      return false
+      mismatches.push(Mismatch { at, side: :destination, is_held: full.has(step.to) })
     }
   }
 
-  true
+  mismatches
 }

@@ -1,7 +1,9 @@
 // Examples of undoing a checked plan. The spare is "t".
 
 import json { Json }
-import moveplan { BadCount, StepBack, Transfer, plan_checked, way_back, way_back_checked }
+import moveplan {
+  BadCount, Mismatches, StepBack, Transfer, plan_checked, way_back, way_back_checked,
+}
 
 // Writes out the way back from a batch whose sources are held, with > for a move and - for removal.
 fn undone(batch: [Transfer<Str>], done: Int) -> Text {
@@ -88,17 +90,54 @@ test "a swap by copies is undone from an exact count, or one that's one short" {
   expect recovered(steps, each(2, 3), ["a", "b"]) == "b>t a>b t>a"
 }
 
+// Writes out the places that a checked way back is refused for, with + if held and - if empty.
+fn refused_for(steps: [Transfer<Str>], done: Int, held: [Str]) -> Text {
+  _ = way_back_checked(steps, done, held) catch Mismatches(mismatches) {
+    return mismatches.all
+      .map(it => "{if it.is_held { "+" } else { "-" }}{it.place(steps)}")
+      .join(" ")
+  }
+
+  "not refused"
+}
+
 test "a copy isn't removed once its source is gone" {
-  expect recovered([Transfer.copy("a", "b")], 1, ["b"]) fails _
+  expect refused_for([Transfer.copy("a", "b")], 1, ["b"]) == "-a"
 }
 
 test "moves aren't undone twice" {
   steps = [Transfer.move("2", "3"), Transfer.move("1", "2")]
   expect recovered(steps, 2, ["3", "x", "2", "3"]) == "2>1 3>2"
-  expect recovered(steps, 2, ["1", "2"]) fails _
+  expect refused_for(steps, 2, ["1", "2"]) == "-3 +1"
 }
 
 test "a move that was counted but not done is refused" {
   steps = [Transfer.copy("a", "b"), Transfer.move("c", "a")]
-  expect recovered(steps, 2, ["a", "b", "c"]) fails _
+  expect refused_for(steps, 2, ["a", "b", "c"]) == "+c"
+}
+
+test "a place that only a later step names is compared too" {
+  steps = [Transfer.move("a", "b"), Transfer.move("c", "d"), Transfer.move("e", "f")]
+  expect refused_for(steps, 1, ["b", "c", "f"]) == "-e +f"
+}
+
+test "there are no steps back if nothing was done" {
+  expect recovered([Transfer.copy("a", "b")], 0, ["a"]) == ""
+  expect recovered([], 0, []) == ""
+  expect recovered([], 0, ["a", "t"]) == ""
+}
+
+test "a checked way back refuses a count that's out of range, whatever is held" {
+  steps = [Transfer.copy("a", "t"), Transfer.copy("b", "a"), Transfer.move("t", "b")]
+  count = each(-1, 4, Int.min_value(), Int.max_value())
+  held = ["a", "b", "t"][..each(0..=3)]
+  expect way_back_checked(steps, count, held) fails BadCount(bad)
+    and bad == BadCount { done: count, step_count: 3 }
+}
+
+test "a refusal says how each place differs" {
+  expect way_back_checked([Transfer.move("a", "b")], 1, ["a"]) fails Mismatches(mismatches)
+    and "{mismatches}"
+      == "the source of step 0 is held, but should be empty; "
+        + "the destination of step 0 is empty, but should be held"
 }

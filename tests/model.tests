@@ -1,8 +1,8 @@
 // Performs plans on a row of numbered places, and compares them with doing the batch all at once.
 
 import moveplan {
-  Clash, Problem, Problems, StepBack, Transfer, plan, plan_checked, plan_skipping, way_back,
-  way_back_checked,
+  Clash, Mismatches, Problem, Problems, StepBack, Transfer, plan, plan_checked, plan_skipping,
+  way_back, way_back_checked,
 }
 
 const place_count = 7
@@ -300,7 +300,7 @@ fn check_any_undo(batch: [Transfer<Int>], end: Int) {
   for choice in 0..1 << end {
     held = List.filled_by(end, place => place).filter(place => ((choice >> place) & 1) == 1)
     for done in 0..=steps.size {
-      back = way_back_checked(steps, done, held) catch _ { continue }
+      back = way_back_checked(steps, done, held) catch Mismatches(_) { continue }
       var places = holding(held)
       for step in back { go_back(edit places, step) }
     }
