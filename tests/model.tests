@@ -1,8 +1,8 @@
 // Performs plans on a row of numbered places, and compares them with doing the batch all at once.
 
 import moveplan {
-  Clash, Mismatches, Problem, Problems, StepBack, Transfer, plan, plan_checked, plan_skipping,
-  way_back, way_back_checked,
+  Clash, Mismatch, Mismatches, Problem, Problems, StepBack, Transfer, plan, plan_checked,
+  plan_skipping, way_back, way_back_checked,
 }
 
 const place_count = 7
@@ -324,6 +324,60 @@ test "there's a way back from any steps at all, for each count that's in range" 
 ) {
   steps = picks.map(((kind, from, to)) => Transfer<Int> { kind, from, to })
   for done in 0..=steps.size { expect way_back(steps, done).size <= done }
+}
+
+// Each place that the steps name, with the step and the side that first name it.
+fn first_names(steps: [Transfer<Int>]) -> List<(Int, Int, moveplan.Side)> {
+  var names = List<(Int, Int, moveplan.Side)>()
+  for at, step in steps {
+    if names.all(name => name.0 != step.from) { names.push((step.from, at, :source)) }
+    if names.all(name => name.0 != step.to) { names.push((step.to, at, :destination)) }
+  }
+
+  names
+}
+
+fn should_be_held(steps: [Transfer<Int>], done: Int) -> List<Int> {
+  var held = first_names(steps).filter(name => name.2 == :source).map(name => name.0)
+  for step in steps[..done] {
+    if step.kind == :move { held.retain(place => place != step.from) }
+    held.push(step.to)
+  }
+
+  held
+}
+
+fn expected_mismatches(steps: [Transfer<Int>], done: Int, held: [Int]) -> List<Mismatch> {
+  expected = should_be_held(steps, done)
+  first_names(steps)
+    .filter(name => held.has(name.0) != expected.has(name.0))
+    .map(((place, at, side)) => Mismatch { at, side, is_held: held.has(place) })
+}
+
+fn check_checked_way_back(steps: [Transfer<Int>], done: Int, held: [Int]) {
+  mismatches = expected_mismatches(steps, done, held)
+  if done < steps.size and expected_mismatches(steps, done + 1, held).is_empty() {
+    expect way_back_checked(steps, done, held) == way_back(steps, done + 1)
+  } else if mismatches.is_empty() {
+    expect way_back_checked(steps, done, held) == way_back(steps, done)
+  } else {
+    expect way_back_checked(steps, done, held) fails Mismatches(found) and found.all == mismatches
+  }
+}
+
+test "any steps at all get the checked way back, or the refusal, that the held places call for" (
+  picks: List<(moveplan.Kind, AnyPlace, AnyPlace)>,
+  any_places: List<AnyPlace>,
+) {
+  steps = picks.map(((kind, from, to)) => Transfer<Int> { kind, from, to })
+  for done in 0..=steps.size {
+    check_checked_way_back(steps, done, any_places.map(place => Int(place)))
+
+    // Most of those are refused, so also try the places as the counts near this one leave them.
+    for reached in max(done - 1, 0)..=min(done + 2, steps.size) {
+      check_checked_way_back(steps, done, should_be_held(steps, reached))
+    }
+  }
 }
 
 // Leaves out each transfer whose destination is held and isn't a source, until there are none.

@@ -2,7 +2,8 @@
 // answer has to be the one for numbered places, which tests/model.tests checks.
 
 import moveplan {
-  Clash, Kind, Problems, StepBack, Transfer, plan, plan_checked, plan_skipping, way_back,
+  Clash, Kind, Mismatches, Problems, StepBack, Transfer, plan, plan_checked, plan_skipping,
+  way_back, way_back_checked,
 }
 
 const place_count = 7
@@ -118,7 +119,28 @@ fn check_checked_names<Place: Key + Copy + Owned>(
   for done in 0..=steps.size {
     expect way_back(named(steps, names), done)
       == way_back(steps, done).map(step => named_back(step, names))
+
+    check_checked_back_names(steps, done, held, names)
   }
+}
+
+fn check_checked_back_names<Place: Key + Copy + Owned>(
+  steps: [Transfer<Int>],
+  done: Int,
+  held: [Int],
+  names: [Place],
+) {
+  named_steps = named(steps, names)
+  held_names = held.map(place => names[place])
+  back = way_back_checked(steps, done, held) catch Mismatches(expected) {
+    expect way_back_checked(named_steps, done, held_names) fails Mismatches(found)
+      and found == expected
+      and found.all.all(it => it.place(named_steps) == names[it.place(steps)])
+
+    return
+  }
+
+  expect way_back_checked(named_steps, done, held_names) == back.map(it => named_back(it, names))
 }
 
 test "a batch gets the same problems, or the same way back, whatever its places are" (
