@@ -1,7 +1,10 @@
 // Checks batches of a million transfers, and performs their steps and their ways back. An answer
 // that goes over a limit is stopped, and the script fails.
 
-import moveplan { Kind, Problem, Problems, Transfer, plan_checked, plan_skipping, way_back }
+import moveplan {
+  Kind, Mismatch, Mismatches, Problem, Problems, Transfer, plan_checked, plan_skipping, way_back,
+  way_back_checked,
+}
 import tasks
 
 const size = 1_000_000
@@ -57,6 +60,30 @@ fn check_refusal() {
   if problems != List.filled_by(size, Problem.missing_source) { fail WrongAnswer { name } }
 }
 
+fn mismatches_if_nothing_is_held(steps: [Transfer<Int>], done: Int) -> List<Mismatch> {
+  _ = way_back_checked(steps, done, []) catch Mismatches(mismatches) { return mismatches.all }
+  []
+}
+
+// One cycle of moves is stopped just over halfway.
+fn check_crash() {
+  batch = List.filled_by(size, from => Transfer.move(from, (from + 1) % size))
+  steps = plan_checked(batch, spare, List.filled_by(size, place => place))
+  finished = size / 2 + 1
+
+  // The spare is held, and only the source of the last step that finished is empty.
+  held = List.filled_by(size + 1, place => place).filter(place => place != steps[finished - 1].from)
+  for saved in [finished - 1, finished] {
+    name = "a crash after {finished} steps, with a count of {saved}"
+    back = within_limits(name, () => way_back_checked(steps, saved, held))
+    if back != way_back(steps, finished) { fail WrongAnswer { name } }
+  }
+
+  refusal = "a million places that should be held"
+  mismatches = within_limits(refusal, () => mismatches_if_nothing_is_held(steps, finished))
+  if mismatches.map(it => it.place(steps)).sorted() != held { fail WrongAnswer { name: refusal } }
+}
+
 fn check_skipping_half() {
   name = "every other destination taken"
   batch = List.filled_by(size, from => Transfer.move(from, size + from))
@@ -81,6 +108,7 @@ fn main() {
   check("one cycle of copies", :copy, size + 1, from => (from + 1) % size)
   check("swaps", :move, size + size / 2, from => from ^ 1)
   check_refusal()
+  check_crash()
   check_skipping_half()
   check_skipping_chain("a skipped chain going up", at => Transfer.move(at, at + 1))
   check_skipping_chain("a skipped chain going down", at => Transfer.move(at + 1, at))

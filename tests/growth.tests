@@ -1,7 +1,10 @@
 // Checks that the work of planning grows in line with the batch. The work is counted and not timed,
 // so the speed of the machine makes no difference. test/large.stet limits real time and memory.
 
-import moveplan { Kind, Problems, Transfer, plan, plan_checked, plan_skipping, way_back }
+import moveplan {
+  Kind, Mismatches, Problems, Transfer, plan, plan_checked, plan_skipping, way_back,
+  way_back_checked,
+}
 import runtime
 
 const spare = -1
@@ -103,6 +106,21 @@ test "the way back takes linear work for a batch of any shape" {
     steps = plan_checked(batch, spare, sources(batch))
     before = work_so_far()
     _ = way_back(steps, steps.size)
+    work_so_far() - before
+  })
+}
+
+// With the places as they started, a count of 0 is accepted. With none held, any count is refused.
+test "the checked way back takes linear work for a batch of any shape, even if it's refused" {
+  shape = each(Shape.all)
+  kind = each(Kind.all)
+  expect_linear_work(size => {
+    batch = shape.batch(kind, size)
+    held = sources(batch)
+    steps = plan_checked(batch, spare, held)
+    before = work_so_far()
+    _ = way_back_checked(steps, 0, held)
+    expect way_back_checked(steps, steps.size - 1, []) fails Mismatches(_)
     work_so_far() - before
   })
 }
