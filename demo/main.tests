@@ -22,3 +22,14 @@ test "the demo swaps two files, rotates three registers, explains refusals, undo
     "skipped: 1.jpg, as old/1.jpg exists",
   ]
 }
+
+fn printed_by_skipping(batch: [Transfer<Str>], existing: [Str]) -> List<Text> {
+  var stdout = FakeStdout.new()
+  with Console = edit stdout { print_skipping(batch, existing) }
+  stdout.out.utf8_lossy().lines().map(line => "{line}")
+}
+
+test "a file that's moved to two places is copied to the first" {
+  expect printed_by_skipping([Transfer.move("a", "x"), Transfer.move("a", "y")], ["a"])
+    == ["cp a x", "mv a y"]
+}
