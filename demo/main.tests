@@ -33,3 +33,29 @@ test "a file that's moved to two places is copied to the first" {
   expect printed_by_skipping([Transfer.move("a", "x"), Transfer.move("a", "y")], ["a"])
     == ["cp a x", "mv a y"]
 }
+
+// Reads a printed command back as the step that it would perform.
+fn step_of(line: Str) -> Transfer<Str> {
+  match line.words().list() {
+    ["mv", from, to] => Transfer.move(from, to)
+    ["cp", from, to] => Transfer.copy(from, to)
+    else => panic("it isn't a command")
+  }
+}
+
+test "the commands that are printed are the plan's steps, for every batch on three files" {
+  files: List<Str> = ["a", "b", "c"]
+  var batch = List<Transfer<Str>>()
+  for to in files {
+    if files.get(each(0..=3)) is some(from) {
+      batch.push(Transfer { kind: each(:move, :copy), from, to })
+    }
+  }
+
+  // No destination is taken, so both examples should print the same plan.
+  var stdout = FakeStdout.new()
+  with Console = edit stdout { print_renames(batch) }
+  steps = plan(batch, "spare.tmp")
+  expect stdout.out.utf8_lossy().lines().map(line => step_of(line)) == steps
+  expect printed_by_skipping(batch, batch.map(it => it.from)).map(line => step_of(line)) == steps
+}
