@@ -11,14 +11,17 @@ fn print_renames(batch: [Transfer<Str>]) {
     return
   }
 
-  for step in steps {
-    command = match step.kind {
-      :move => "mv"
-      :copy => "cp"
-    }
+  for step in steps { print_step(step) }
+}
 
-    Console.print("{command} {step.from} {step.to}")
+// A batch that only has moves can still get copies among its steps.
+fn print_step(step: Transfer<Str>) {
+  command = match step.kind {
+    :move => "mv"
+    :copy => "cp"
   }
+
+  Console.print("{command} {step.from} {step.to}")
 }
 
 fn explain(clash: Clash, batch: [Transfer<Str>]) -> Text {
@@ -61,7 +64,7 @@ fn explain_problem(problem: Problem, batch: [Transfer<Str>]) -> Text {
 // Prints the commands for the moves that can go ahead, and names the files that stay behind.
 fn print_skipping(batch: [Transfer<Str>], existing: [Str]) {
   answer = plan_skipping(batch, "spare.tmp", existing)
-  for step in answer.steps { Console.print("mv {step.from} {step.to}") }
+  for step in answer.steps { print_step(step) }
   for at in answer.skipped {
     Console.print("skipped: {batch[at].from}, as {batch[at].to} exists")
   }
