@@ -42,16 +42,35 @@ pub fn way_back_checked<Place: Key + Copy>(
   done: Int,
   held: [Place],
 ) -> List<StepBack<Place>> fails BadCount | Mismatches {
+  claim terminates
+  claim never panics except ["deep values"]  // As for `plan`.
+
+  spec is_in_range = 0 <= done <= steps.size
+  spec fits_next = is_as_left(steps, done + 1, held)
+  claim succeeds == (is_in_range and (fits_next or is_as_left(steps, done, held)))
+  claim if succeeds {
+    result == way_back(steps, if fits_next { done + 1 } else { done })
+  }
+
+  claim if fails BadCount(_) { not is_in_range }
+  claim if fails Mismatches(found) {
+    is_in_range
+      and not found.all.is_empty()
+      and are_in_step_order(found.all)
+      and every mismatch: Mismatch {
+        found.all.has(mismatch) == is_mismatch(mismatch, steps, done, held)
+      }
+  }
+
   if done < 0 or done > steps.size { fail BadCount { done, step_count: steps.size } }
 
   // A copy onto a held place looks the same before, during and after. Undoing it is right in each
   // case, since that place's old value is held elsewhere, so the next step has to be tried first.
-  full = Set.of(held)
-  if done < steps.size and mismatches_after(steps, done + 1, full).is_empty() {
+  if done < steps.size and mismatches_after(steps, done + 1, held).is_empty() {
     return way_back(steps, done + 1)
   }
 
-  mismatches = mismatches_after(steps, done, full)
+  mismatches = mismatches_after(steps, done, held)
   if not mismatches.is_empty() { fail Mismatches { all: mismatches } }
   way_back(steps, done)
 }
@@ -60,18 +79,30 @@ pub fn way_back_checked<Place: Key + Copy>(
 fn mismatches_after<Place: Key + Copy>(
   steps: [Transfer<Place>],
   done: Int,
-  full: Set<Place>,
+  held: [Place],
 ) -> List<Mismatch> {
+  proved require 0 <= done <= steps.size
+  claim lists_mismatches(result, steps, done, held, 2 * steps.size)
+  claim result.is_empty() == is_as_left(steps, done, held)
+
   // Whether each place that those steps have filled or emptied is left held.
   var changed = Map<Place, Bool>()
-  for step in steps[..done] {
+  for at, step in steps[..done] {
+    invariant every place: Place {
+      should_be_held(steps, at, place) == (changed.get(place) else starts_held(steps, place))
+    }
+
     if step.kind == :move { changed[step.from] = false }
     changed[step.to] = true
   }
 
   // Any other place is as it started, which is held if it's first named as a source.
+  full = Set.of(held)
   var mismatches = List<Mismatch>(), named = Set<Place>()
   for at, step in steps {
+    invariant every place: Place { named.has(place) == is_named(steps[..at], place) }
+    invariant lists_mismatches(mismatches, steps, done, held, 2 * at)
+
     if named.add(step.from) and full.has(step.from) != (changed.get(step.from) else true) {
       mismatches.push(Mismatch { at, side: :source, is_held: full.has(step.from) })
     }
@@ -81,5 +112,6 @@ fn mismatches_after<Place: Key + Copy>(
     }
   }
 
+  proof no_mismatch_is_missed(mismatches, steps, done, held)
   mismatches
 }

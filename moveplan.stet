@@ -3,9 +3,11 @@
 
 pub module
 
-part checked, skipping, back, checked_back, rules, checked_rules, skipping_rules
+part checked, skipping, back, checked_back
+part rules, checked_rules, skipping_rules, checked_back_rules
 part proofs/plan, proofs/places, proofs/cycles, proofs/moves, proofs/empty
 part proofs/spare, proofs/problems, proofs/reversible, proofs/back, proofs/skipping
+part proofs/mismatches
 
 import ./order { Turn }
 import ./sources { Source, ends_with_moves, goes_to, group, has_kinds, is_grouped, lists_sources }

@@ -1,8 +1,10 @@
 // A generic function is only proved for the types that it's given. These calls have the package's
-// claims proved for the kinds of place that a user would choose. demo/main.stet adds Str, and for
-// `plan` a variant without fields.
+// claims proved for the kinds of place that a user would choose. demo/main.stet adds Str for the
+// calls that it makes, and for `plan` a variant without fields.
 
-import ./moveplan { StepBack, Transfer, plan, plan_checked, plan_skipping, undoes, way_back }
+import ./moveplan {
+  StepBack, Transfer, plan, plan_checked, plan_skipping, undoes, way_back, way_back_checked,
+}
 
 // A record that owns memory.
 pub data File { folder: List<Text>, name: Text, version: Int? }
@@ -122,4 +124,38 @@ pub fn skip_locations(batch: [Transfer<Location>], spare: Location, held: [Locat
 
 pub fn skip_accesses(batch: [Transfer<Access>], spare: Access, held: [Access], done: Int) {
   _ = skip_and_undo(batch, spare, held, done)
+}
+
+pub fn recover_numbers(steps: [Transfer<Int>], done: Int, held: [Int]) {
+  claim never panics
+
+  _ = way_back_checked(steps, done, held)
+}
+
+pub fn recover_names(steps: [Transfer<Text>], done: Int, held: [Text]) {
+  claim never panics
+
+  _ = way_back_checked(steps, done, held)
+}
+
+pub fn recover_borrowed_names(steps: [Transfer<Str>], done: Int, held: [Str]) {
+  claim never panics
+
+  _ = way_back_checked(steps, done, held)
+}
+
+pub fn recover_files(steps: [Transfer<File>], done: Int, held: [File]) {
+  claim never panics
+
+  _ = way_back_checked(steps, done, held)
+}
+
+pub fn recover_locations(steps: [Transfer<Location>], done: Int, held: [Location]) {
+  claim never panics
+
+  _ = way_back_checked(steps, done, held)
+}
+
+pub fn recover_accesses(steps: [Transfer<Access>], done: Int, held: [Access]) {
+  _ = way_back_checked(steps, done, held)
 }
