@@ -28,6 +28,8 @@ pub fn way_back<Place: Key + Copy>(steps: [Transfer<Place>], done: Int) -> List<
     result.size <= done and keeps_to_changes(result, steps[..done])
   }
 
+  claim if succeeds { removes_last_copy(result, steps[..done]) }
+
   // `plan_checked` claims that its steps are reversible.
   claim if succeeds {
     every held: List<Place> {
@@ -40,6 +42,12 @@ pub fn way_back<Place: Key + Copy>(steps: [Transfer<Place>], done: Int) -> List<
   // `emptied` has the places that the steps back have emptied, and haven't filled again.
   var back = List<StepBack<Place>>(), emptied = Set<Place>()
   for at, step in reverse steps[..done] {
+    invariant if at == done {
+      back.is_empty() and emptied.is_empty()
+    } else {
+      removes_last_copy(back, steps[..done])
+    }
+
     invariant every place in emptied { is_changed(steps[..done], place) }
     invariant every held: List<Place> {
       if is_reversible(steps, held) { is_back_at(steps[..done], at, back, emptied, held) }

@@ -62,17 +62,54 @@ pub fn way_back_checked<Place: Key + Copy>(
       }
   }
 
+  // `plan_checked` claims that its steps are reversible, from the places that were held at the
+  // start.
+  claim every start: List<Place> {
+    if is_reversible(steps, start) and succeeds { fits_held(result, held) }
+  }
+
+  // The count is exact.
+  claim every start: List<Place> {
+    if is_reversible(steps, start) and is_held_after(held, steps, done, start) {
+      succeeds and undoes(result, steps[..done], start)
+    }
+  }
+
+  // The count is one short, or the next step is a copy that left junk, with the same places held.
+  claim every start: List<Place> {
+    if is_reversible(steps, start) and done >= 0 and is_held_after(held, steps, done + 1, start) {
+      succeeds
+        and undoes(result, steps[..done + 1], start)
+        and removes_last_copy(result, steps[..done + 1])
+    }
+  }
+
   if done < 0 or done > steps.size { fail BadCount { done, step_count: steps.size } }
+
+  proof steps_tell_what_is_held(steps, done, held)
+  proof steps_tell_what_is_held(steps, done + 1, held)
 
   // A copy onto a held place looks the same before, during and after. Undoing it is right in each
   // case, since that place's old value is held elsewhere, so the next step has to be tried first.
   if done < steps.size and mismatches_after(steps, done + 1, held).is_empty() {
-    return way_back(steps, done + 1)
+    back = way_back(steps, done + 1)
+    proof checked_way_back_fits(back, steps, done + 1, held)
+    prove every start: List<Place> {
+      if is_reversible(steps, start) and is_held_after(held, steps, done, start) {
+        undoes(back, steps[..done], start)
+      }
+    } by {
+      unseen_step_is_harmless(back, steps, done, held, start)
+    }
+
+    return back
   }
 
   mismatches = mismatches_after(steps, done, held)
   if not mismatches.is_empty() { fail Mismatches { all: mismatches } }
-  way_back(steps, done)
+  back = way_back(steps, done)
+  proof checked_way_back_fits(back, steps, done, held)
+  back
 }
 
 // Returns the places that any step names, and that aren't as the first `done` steps leave them.

@@ -55,3 +55,43 @@ pub spec fn are_in_step_order(mismatches: [Mismatch]) -> Bool {
 pub spec fn turn_to_be_named(mismatch: Mismatch) -> Int {
   2 * mismatch.at + Int(mismatch.side == :destination)
 }
+
+// Whether `held` is right about each place that the steps name, once exactly `finished` of them
+// have been performed. `start` has the places that were held before the first.
+pub spec fn is_held_after<Place: Key + Copy>(
+  held: [Place],
+  steps: [Transfer<Place>],
+  finished: Int,
+  start: [Place],
+) -> Bool {
+  0 <= finished <= steps.size and every place: Place {
+    if is_named(steps, place) {
+      held.has(place) == (value_after(steps[..finished], start, place) is not none)
+    }
+  }
+}
+
+// Whether no step back writes to a held place, or reads or removes an empty one, if these places
+// are held before the first.
+pub spec fn fits_held<Place: Key>(back: [StepBack<Place>], held: [Place]) -> Bool {
+  last = back.last() else return true
+  earlier = back[..back.size - 1]
+  fits_held(earlier, held) and match last {
+    :move(from, to) =>
+      is_held_after_back(earlier, held, from) and not is_held_after_back(earlier, held, to)
+    :remove(place) => is_held_after_back(earlier, held, place)
+  }
+}
+
+pub spec fn is_held_after_back<Place: Key>(
+  back: [StepBack<Place>],
+  held: [Place],
+  place: Place,
+) -> Bool {
+  last = back.last() else return held.has(place)
+  match last {
+    :move(_, to) if place == to => true
+    :move(emptied, _) | :remove(emptied) if place == emptied => false
+    else => is_held_after_back(back[..back.size - 1], held, place)
+  }
+}

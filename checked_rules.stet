@@ -164,6 +164,16 @@ pub spec fn holds_every_value<Place: Key + Copy>(
   }
 }
 
+// Whether, if the last step that was done is a copy, the way back starts by removing it. Then it
+// makes no difference what the copy left at its destination.
+pub spec fn removes_last_copy<Place: Key + Copy>(
+  back: [StepBack<Place>],
+  done: [Transfer<Place>],
+) -> Bool {
+  last = done.last() else return true
+  last.kind == :move or (back.size > 0 and back[0] == :remove(last.to))
+}
+
 // Whether the steps back touch only places that the done steps wrote to or emptied.
 pub spec fn keeps_to_changes<Place: Key>(back: [StepBack<Place>], done: [Transfer<Place>]) -> Bool {
   every step in back {

@@ -7,7 +7,7 @@ part checked, skipping, back, checked_back
 part rules, checked_rules, skipping_rules, checked_back_rules
 part proofs/plan, proofs/places, proofs/cycles, proofs/moves, proofs/empty
 part proofs/spare, proofs/problems, proofs/reversible, proofs/back, proofs/skipping
-part proofs/mismatches
+part proofs/mismatches, proofs/crash
 
 import ./order { Turn }
 import ./sources { Source, ends_with_moves, goes_to, group, has_kinds, is_grouped, lists_sources }

@@ -3,7 +3,8 @@
 // calls that it makes, and for `plan` a variant without fields.
 
 import ./moveplan {
-  StepBack, Transfer, plan, plan_checked, plan_skipping, undoes, way_back, way_back_checked,
+  StepBack, Transfer, fits_held, is_held_after, plan, plan_checked, plan_skipping, undoes, way_back,
+  way_back_checked,
 }
 
 // A record that owns memory.
@@ -70,6 +71,28 @@ fn skip_and_undo<Place: Key + Copy>(
   (steps, way_back(steps, done))
 }
 
+// The checked way back fits whatever is held, and undoes a checked plan from a count that's exact
+// or one short. `finished` is how many steps were really done.
+fn check_and_recover<Place: Key + Copy>(
+  batch: [Transfer<Place>],
+  spare: Place,
+  start: [Place],
+  done: Int,
+  held: [Place],
+) -> (List<Transfer<Place>>, List<StepBack<Place>>) {
+  claim if succeeds { fits_held(result.1, held) }
+  claim if succeeds {
+    every finished in done..=done + 1 {
+      if is_held_after(held, result.0, finished, start) {
+        undoes(result.1, result.0[..finished], start)
+      }
+    }
+  }
+
+  steps = plan_checked(batch, spare, start)
+  (steps, way_back_checked(steps, done, held))
+}
+
 pub fn undo_numbers(batch: [Transfer<Int>], spare: Int, held: [Int], done: Int) {
   claim never panics
 
@@ -126,36 +149,54 @@ pub fn skip_accesses(batch: [Transfer<Access>], spare: Access, held: [Access], d
   _ = skip_and_undo(batch, spare, held, done)
 }
 
-pub fn recover_numbers(steps: [Transfer<Int>], done: Int, held: [Int]) {
+pub fn recover_numbers(batch: [Transfer<Int>], spare: Int, start: [Int], done: Int, held: [Int]) {
   claim never panics
 
-  _ = way_back_checked(steps, done, held)
+  _ = check_and_recover(batch, spare, start, done, held)
 }
 
-pub fn recover_names(steps: [Transfer<Text>], done: Int, held: [Text]) {
+pub fn recover_names(batch: [Transfer<Text>], spare: Text, start: [Text], done: Int, held: [Text]) {
   claim never panics
 
-  _ = way_back_checked(steps, done, held)
+  _ = check_and_recover(batch, spare, start, done, held)
 }
 
-pub fn recover_borrowed_names(steps: [Transfer<Str>], done: Int, held: [Str]) {
+pub fn recover_borrowed_names(
+  batch: [Transfer<Str>],
+  spare: Str,
+  start: [Str],
+  done: Int,
+  held: [Str],
+) {
   claim never panics
 
-  _ = way_back_checked(steps, done, held)
+  _ = check_and_recover(batch, spare, start, done, held)
 }
 
-pub fn recover_files(steps: [Transfer<File>], done: Int, held: [File]) {
+pub fn recover_files(batch: [Transfer<File>], spare: File, start: [File], done: Int, held: [File]) {
   claim never panics
 
-  _ = way_back_checked(steps, done, held)
+  _ = check_and_recover(batch, spare, start, done, held)
 }
 
-pub fn recover_locations(steps: [Transfer<Location>], done: Int, held: [Location]) {
+pub fn recover_locations(
+  batch: [Transfer<Location>],
+  spare: Location,
+  start: [Location],
+  done: Int,
+  held: [Location],
+) {
   claim never panics
 
-  _ = way_back_checked(steps, done, held)
+  _ = check_and_recover(batch, spare, start, done, held)
 }
 
-pub fn recover_accesses(steps: [Transfer<Access>], done: Int, held: [Access]) {
-  _ = way_back_checked(steps, done, held)
+pub fn recover_accesses(
+  batch: [Transfer<Access>],
+  spare: Access,
+  start: [Access],
+  done: Int,
+  held: [Access],
+) {
+  _ = check_and_recover(batch, spare, start, done, held)
 }
