@@ -39,12 +39,11 @@ proof fn place_is_as_told<Place: Key + Copy>(
 
   if done > 0 {
     place_is_as_told(steps, done - 1, start, place)
-    prove can_follow(steps[..done - 1], steps[done - 1], start)
-    prove steps[..done][..done - 1] == steps[..done - 1]
   } else if steps.find_where(step => step.from == place or step.to == place) is some(first) {
     unnamed_place_is_untouched(steps[..first], place)
+
+    // That step reads a place that's held, and writes to one that's empty, as none has copied it.
     prove can_follow(steps[..first], steps[first], start)
-    prove starts_held(steps, place) == (steps[first].from == place)
   }
 }
 
@@ -114,11 +113,7 @@ proof fn unseen_step_is_harmless<Place: Key + Copy>(
   require undoes(back, steps[..done + 1], start), removes_last_copy(back, steps[..done + 1])
   claim undoes(back, steps[..done], start)
 
-  step = steps[done]
-  prove steps[..done + 1][..done] == steps[..done], can_follow(steps[..done], step, start)
-  prove is_named(steps, step.from), is_named(steps, step.to)
-  prove step.kind == :copy
-  removed_value_is_ignored(back, steps[..done + 1], steps[..done], start, step.to)
+  removed_value_is_ignored(back, steps[..done + 1], steps[..done], start, steps[done].to)
 }
 
 proof fn removed_value_is_ignored<Place: Key + Copy>(
@@ -143,10 +138,4 @@ proof fn removed_value_is_ignored<Place: Key + Copy>(
   if back.size > 1 {
     removed_value_is_ignored(back[..back.size - 1], done, other_done, start, removed)
   }
-
-  prove every place: Place {
-    value_after_back(other_done, back, start, place) == value_after_back(done, back, start, place)
-  }
-
-  prove holds_every_value(other_done, back, start)
 }

@@ -28,9 +28,7 @@ proof fn no_mismatch_is_missed<Place: Key + Copy>(
   require 0 <= done <= steps.size, lists_mismatches(mismatches, steps, done, held, 2 * steps.size)
   claim mismatches.is_empty() == is_as_left(steps, done, held)
 
-  if mismatches.first() is some(first) {
-    prove is_mismatch(first, steps, done, held)
-  } else {
+  if mismatches.first() is none {
     prove every place: Place {
       if is_named(steps, place) { held.has(place) == should_be_held(steps, done, place) }
     } by {
