@@ -1,5 +1,5 @@
 # moveplan
-Turns a batch of simultaneous renames, moves and copies into safe single steps, using one spare place to break cycles. It suits a bulk file renamer, or a compiler that shuffles registers before a call. It only plans, and you perform the steps. It can also check a batch against what exists, skip the transfers whose destinations are taken, and work out the way back from any step.
+Turns a batch of simultaneous renames, moves and copies into safe single steps, using one spare place to break cycles. It suits a bulk file renamer, or a compiler that shuffles registers before a call. It only plans, and you perform the steps. It can also check a batch against what exists, skip the transfers whose destinations are taken, and work out the way back from any step, even after a crash.
 
 Add it to your project with `stet add DIR local/moveplan`, where DIR is this folder.
 
@@ -77,13 +77,69 @@ undo: move 3 2
 | `:remove(place)` | A `StepBack`: empties a place that holds a copy. |
 
 - To replace a place on purpose, leave it off `held`. **Its old value can't be brought back,** and the way back leaves it empty.
+- **`way_back` trusts its count, and can't tell whether the places have changed.** If either is wrong, it may destroy a value. After a crash, or some time later, use `way_back_checked`, below.
 - The way back is for places that a move really empties, so it isn't for registers.
 - It's only right for a checked plan's steps. For steps from anywhere else, including `plan`, it only promises to end without crashing.
-- It needs just the steps and the count, so you can save those and undo another day. It can't tell whether the places have changed since.
-- A step that failed counts as not done, so it has to have changed nothing. Write a copy under another name, say, and then rename it into place.
+- For `way_back`, a step that failed counts as not done, so it has to have changed nothing. Write a copy under another name, say, and then rename it into place.
 - If a step back fails, carry on from that step of the same list. Asking again with a smaller count gives different steps, which may remove a value's last copy.
 - Each step back moves a value or removes a copy, and none makes a copy. None writes to a place that holds something, or reads or removes an empty one. They touch only places that the done steps wrote to or emptied, and there are no more of them than were done.
 - Both calls take any type of place that `plan` does, and time and memory in line with their input. Checking a million numbered transfers takes about 0.5 s, and their way back under 0.1 s.
+
+## Undoing after a crash
+Save a checked plan's steps before you start. Each time that a step finishes, save the count before you begin the next. To undo after a crash, or another day, give `way_back_checked` the steps, the saved count and the places that hold something now.
+
+```stet
+import local/moveplan { Mismatches, Transfer, plan_checked, way_back_checked }
+
+fn print_undo(steps: [Transfer<Str>], saved_count: Int, held: [Str]) {
+  back = way_back_checked(steps, saved_count, held) catch Mismatches(mismatches) {
+    for mismatch in mismatches.all {
+      state = if mismatch.is_held { "shouldn't exist" } else { "is missing" }
+      Console.print("refused: {mismatch.place(steps)} {state}")
+    }
+
+    return
+  }
+
+  for step in back {
+    match step {
+      :move(from, to) => Console.print("undo: move {from} {to}")
+      :remove(place) => Console.print("undo: remove {place}")
+    }
+  }
+}
+
+fn main() {
+  steps = plan_checked([Transfer.copy("a", "b"), Transfer.move("c", "a")], "spare", ["a", "c"])
+
+  // Both steps were done, but the machine stopped before the second was counted.
+  print_undo(steps, 1, ["a", "b"])
+
+  // The same undo is asked for again, by mistake.
+  print_undo(steps, 1, ["a", "c"])
+}
+```
+```text
+undo: move a c
+undo: move b a
+refused: b is missing
+```
+
+| Name | What it is |
+|-|-|
+| `way_back_checked(steps, done, held)` | Returns `way_back(steps, done + 1)` if there's a next step and the places are as it would leave them, or else `way_back(steps, done)` if they're as the counted steps leave them. Otherwise it fails with `Mismatches`. A count that's out of range is a `BadCount`, whatever is held. `held` may be in any order, and may repeat places or name others. |
+| `Mismatches` | Its `all` has a `Mismatch` for each place that isn't as the counted steps leave it, once, in the order that the steps first name them, source before destination. |
+| `Mismatch` | `place(steps)` is the place, and `is_held` says whether it's held now. `steps[at]` is the first step to name it, and `side` says whether that's as its `:source` or its `:destination`. |
+
+The steps say which places should be held. One that they first name as a source starts held, and one first named as a destination starts empty. Only the places that some step names, done or not, are compared.
+
+- **It sees which places are held, not what they hold.** So it can miss an edit, a repeated undo or a count that's too high, and may then destroy a value. A swap, for one, leaves the same places held as it found.
+- **So count a step only once it has finished.** The count may be one short, but never too high.
+- **A copy may be cut short, but a move must happen in full or not at all.** A move between file systems is really a copy and a removal, so it doesn't qualify. If a failed copy empties a destination that was held, the way back is refused.
+- If the next step is a copy, whatever is at its destination is taken for that copy, and removed. That includes a place that you left off the plan's `held` to replace it. Until such a place is replaced, the way back is otherwise refused.
+- If a step back fails, carry on from that step of the same list, as for `way_back`. The check isn't meant for an undo that's half done.
+- It's only right for a checked plan's steps, skipping or not. For any others, it only promises to end without crashing.
+- It takes any type of place that `plan` does, and time and memory in line with its input. A million numbered steps take about 0.3 s.
 
 ## Skipping destinations that are taken
 ```stet
@@ -115,7 +171,7 @@ skipped b: y is taken
 - It takes any type of place that `plan` does, and time and memory in line with its input. A million numbered transfers take about a second.
 
 ## What's proved
-All four calls always end and never panic, unless they run out of memory, or a place of a type that contains itself is nested so deeply that comparing or hashing it overflows the stack.
+All five calls always end and never panic, unless they run out of memory, or a place of a type that contains itself is nested so deeply that comparing or hashing it overflows the stack.
 
 For `plan`, with any batch:
 - After the steps, each destination holds what its source held at the start. Apart from the spare, any other place is empty if it was moved, and otherwise is as it was.
@@ -144,21 +200,31 @@ For `plan_skipping`, with any batch and any list of held places:
 
 For `way_back`, with any steps at all:
 - It refuses exactly when the count is out of range. It touches only places that the done steps wrote to or emptied, and has no more steps than were done.
+- If the last step that was done is a copy, it starts by removing that copy.
 
-These are the claims on the four functions. Their terms are defined in rules.stet, checked_rules.stet and skipping_rules.stet.
+For `way_back_checked`, with any steps, count and held places:
+- It gives the way back from the count plus one, or from the count, or refuses, exactly as its table says. The mismatches given are all real, with none left out or repeated, each at its first step and in order.
+
+And if the steps are a checked plan's, skipping or not:
+- Whatever the count and held places, a way back that it accepts never writes to a held place, or reads or removes an empty one.
+- If the count is exact or one short, and nothing else has changed the places, it's accepted. It leaves every place exactly as it started, and every value is still held somewhere after each step back.
+- If the step after the counted ones is a copy that was cut short and left its destination held, the way back is the one for the finished copy. That starts by removing the destination, so any junk there makes no difference.
+
+These are the claims on the five functions. Their terms are defined in rules.stet, checked_rules.stet, skipping_rules.stet and checked_back_rules.stet.
 
 ### Where the proofs stop
 - Stet proves them for one type of place at a time. Here that's Int, Text, Str, and the three sample types in proved.stet: a record, a variant with fields and a type that contains itself. To have a rule proved for your own type, claim it on your function that calls `plan`, as in `claim if succeeds { moveplan.moves_away_first(result, batch) }`.
-- They assume that your places are independent, and that each step is performed in full or not at all. For a checked plan, skipping or not, they also assume that `held` is right, that each move empties its source, and that nothing else changes the places. Nothing checks any of that.
-- They assume that the count you give `way_back` is exactly the number of steps that were done. **If it's even one short, the way back may remove a value's only copy.** That can happen after a crash between performing a step and saving the count.
+- They assume that your places are independent, and that each step is performed in full or not at all, apart from the copy that `way_back_checked` allows to be cut short. For a checked plan, skipping or not, they also assume that `held` is right, that each move empties its source, and that nothing else changes the places. Nothing checks any of that.
+- They assume that the count you give `way_back` is exactly the number of steps that were done. **If it's even one short, the way back may remove a value's only copy.** That can happen after a crash between performing a step and saving the count, which is what `way_back_checked` is for.
 - They set no limit on time or memory, which are only tested.
 
 ## What's only tested
-- A batch gets the same steps, Clash, problems, skipped transfers and way back, whatever type its places are. That's tried on records, variants, optionals and a type that contains itself.
+- A batch gets the same steps, Clash, problems, skipped transfers, way back and mismatches, whatever type its places are. That's tried on records, variants, optionals and a type that contains itself.
 - Every cycle goes through the spare, even if a copy of one of its values could have served instead.
-- `Transfer.move` and `Transfer.copy` build the transfers that they name, the messages of a Clash, a Problem and a BadCount are worded as they should be, and a BadCount has the right numbers.
+- `Transfer.move` and `Transfer.copy` build the transfers that they name, `Mismatch.place` gives the place that it points to, the messages of a Clash, a Problem, a BadCount and a Mismatch are worded as they should be, and a BadCount has the right numbers.
 - Steps that were saved as JSON can be read back and undone.
-- The work of planning grows in line with the batch. tests/growth.tests counts it for numbered places in seven shapes, with repeated transfers and with a late clash, and allows nine times the work for eight times the batch. It does the same for checking a batch, for skipping and for the way back, in those shapes, and for a refusal with a problem at every place.
+- The work of planning grows in line with the batch. tests/growth.tests counts it for numbered places in seven shapes, with repeated transfers and with a late clash, and allows nine times the work for eight times the batch. It does the same for checking a batch, for skipping and for the way back, checked or not, in those shapes, and for a refusal with a problem at every place.
 - A batch of a million transfers is planned within 20 s of CPU time and 1 GiB. test/large.stet tries six shapes, whose steps it performs, and a cycle each of large numbers, file names, records and variants, whose steps it counts.
 - A million numbered transfers are checked, or refused, or given a way back, within 10 s of CPU time and 1 GiB each. test/large_checked.stet tries a cycle of moves, a cycle of copies and swaps, and performs their steps and their ways back.
+- A cycle of a million moves that's stopped halfway gets its checked way back, or a refusal for a million places, within the same limits.
 - A million numbered transfers are planned with skipping within the same limits. That script tries a batch with every other destination taken, and a chain in each direction that's skipped from end to end.
