@@ -30,6 +30,8 @@ demo/main.stet also shuffles registers, explains refusals, undoes a batch and sk
 
 - A place is any type that can be a Map's key and be copied, such as text, an integer or your own variant or record. For a Path, a float or a record with its own test for `==`, plan over a key for each place, such as its name.
 - **Different names must be independent places.** The planner can't tell that `a` and `./a` are one file, that `a/b` is inside `a`, or that `eax` is part of `rax`. Give each place one spelling first, and mind file systems that ignore case.
+- **Hard and symbolic links aren't independent places.** Writing to a link can change the file that it shares or points to, even one outside the batch, and no way back restores that. Moving a file also breaks a symbolic link to it.
+- **A step has to replace its destination, even if that's a folder.** The usual move and copy commands, such as the `mv` and `cp` that the demo prints, put the source inside the folder instead. A later step, or a way back, can then destroy it along with the folder.
 - A transfer from a place to itself takes no step. So if you gave `a.JPG` and `a.jpg` one spelling, the plan won't rename one to the other, and you have to do that yourself.
 - The steps overwrite each destination, and may overwrite the spare. So choose a spare that holds nothing you need, or use a checked plan.
 - A source with several destinations is copied to all but one, and moved last if the batch moves it. The spare is always emptied by a move.
@@ -76,6 +78,7 @@ undo: move 3 2
 | `:move(from, to)` | A `StepBack`: moves a value to an empty place. |
 | `:remove(place)` | A `StepBack`: empties a place that holds a copy. |
 
+- **After a crash, a spare that's in use may hold a value's only copy.** Undo first, with `way_back_checked`, and don't clear the spare to get past `:spare_in_use`.
 - To replace a place on purpose, leave it off `held`. **Its old value can't be brought back,** and the way back leaves it empty.
 - **`way_back` trusts its count, and can't tell whether the places have changed.** If either is wrong, it may destroy a value. After a crash, or some time later, use `way_back_checked`, below.
 - The way back is for places that a move really empties, so it isn't for registers.
