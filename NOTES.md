@@ -1,7 +1,7 @@
 # Notes
 
 ## Open questions
-1. **Should a skip spread back along a chain?** Take "move 1 to 2, move 2 to 3" with all three held. The ticket on skipping skips only the second, since 2 is a source. But then 2's value stays where it is, and the first move would destroy it, against rule 10. So the first is skipped too (rule 15). The other safe answer is to refuse the batch, but the ticket wants the rest to go ahead. Where the ticket's own rule loses no value, rule 15 skips just what it does.
+None.
 
 ## Rules that must always hold
 1. After the steps, every destination holds what its source held at the start. No value is overwritten while it's still needed.
@@ -16,12 +16,12 @@
    - a lost value: a transfer's destination holds something, and isn't the source of any transfer
    - the spare in use: the spare holds something, and the batch has a cycle, which a transfer to itself isn't.
 9. A checked plan that's accepted has exactly the steps that `plan` gives for the batch, with any skipped transfers left out. Rules 1 to 4 and 6 are about the transfers that remain.
-10. A checked plan never loses a value, whether or not it skips. After each step, forward or back, everything that was held at the start is still held somewhere.
+10. A checked plan never loses a value, whether or not it skips. After each step, forward or back, everything that was held at the start is still held somewhere. Going back, that needs the count and places of rule 11 or 20.
 11. After any number of a checked plan's steps, the way back leaves every place, the spare included, exactly as it started. It needs only the steps and that number.
 12. A step back moves a value or removes a copy. It never writes to a place that holds something, or reads or removes an empty one, and it touches only places that the done steps wrote to or emptied. There are no more steps back than were done.
 13. Whatever steps it's given, a way back (checked or not) ends without crashing. It refuses a count below zero or above the number of steps, whatever is held.
 14. Programs that import the package keep building, even those that handle every case. So `Kind` and `Clash` get no new cases, `plan` fails only with a Clash, and `way_back` only with a BadCount.
-15. A checked plan that skips leaves out a transfer exactly when its destination holds something and isn't the source of any transfer that goes ahead. It skips no more than that forces, so a cycle and a transfer to itself always go ahead.
+15. A checked plan that skips leaves out a transfer exactly when its destination holds something and isn't the source of any transfer that goes ahead. So a skip spreads back along a chain. It skips no more than that forces, so a cycle and a transfer to itself always go ahead.
 16. In a batch that it accepts, each transfer is either carried out or listed as skipped, never both. The list is in rising order, and has each number of a repeated transfer.
 17. A skipped transfer's destination keeps the value that it had.
 18. It refuses a batch for the same clash, missing sources and spare in use as rule 8, even in a transfer that would be skipped, and never for a lost value. Every number counts in the batch as it was given.
