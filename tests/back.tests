@@ -33,6 +33,11 @@ test "a count below zero or above the number of steps is refused" {
 
 expect "{BadCount { done: 3, step_count: 2 }}" == "can't undo 3 of 2 steps"
 
+test "a refused count's message has a single step in the singular" {
+  expect way_back([Transfer.move("a", "b")], 2) fails BadCount(bad)
+    and "{bad}" == "can't undo 2 of 1 step"
+}
+
 test "a swap is undone by way of the spare" {
   batch = [Transfer.move("a", "b"), Transfer.move("b", "a")]
   expect undone(batch, 1) == "t>a"
@@ -90,6 +95,16 @@ test "a swap by copies is undone from an exact count, or one that's one short" {
   expect recovered(steps, each(2, 3), ["a", "b"]) == "b>t a>b t>a"
 }
 
+test "a swap leaves the same places held as it found, so only the count says if it was done" {
+  steps = [Transfer.move("a", "t"), Transfer.move("b", "a"), Transfer.move("t", "b")]
+  expect recovered(steps, 0, ["a", "b"]) == ""
+  expect recovered(steps, 3, ["a", "b"]) == "b>t a>b t>a"
+}
+
+test "whatever is at the next copy's destination is taken for that copy" {
+  expect recovered([Transfer.copy("a", "b")], 0, ["a", "b"]) == "-b"
+}
+
 // Writes out the places that a checked way back is refused for, with + if held and - if empty.
 fn refused_for(steps: [Transfer<Str>], done: Int, held: [Str]) -> Text {
   _ = way_back_checked(steps, done, held) catch Mismatches(mismatches) {
@@ -114,6 +129,22 @@ test "moves aren't undone twice" {
 test "a move that was counted but not done is refused" {
   steps = [Transfer.copy("a", "b"), Transfer.move("c", "a")]
   expect refused_for(steps, 2, ["a", "b", "c"]) == "+c"
+}
+
+test "a count that's two moves short is refused" {
+  steps = [Transfer.move("2", "3"), Transfer.move("1", "2")]
+  expect refused_for(steps, 0, ["2", "3"]) == "+3 -1"
+}
+
+test "a move that wasn't counted is undone if it's whole, and refused if it's half done" {
+  steps = [Transfer.move("a", "b")]
+  expect recovered(steps, 0, ["b"]) == "b>a"
+  expect refused_for(steps, 0, ["a", "b"]) == "+b"
+}
+
+test "a copy that failed and deleted its destination is refused" {
+  steps = [Transfer.copy("a", "b"), Transfer.copy("c", "a")]
+  expect refused_for(steps, 1, ["b", "c"]) == "-a"
 }
 
 test "a place that only a later step names is compared too" {

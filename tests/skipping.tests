@@ -35,6 +35,19 @@ test "a swap goes ahead beside a skipped copy, if the spare is empty" {
     and found.all == [:spare_in_use]
 }
 
+test "a cycle goes ahead beside a skipped move, and can be undone" {
+  batch = [
+    Transfer.move("a", "b"),
+    Transfer.move("b", "c"),
+    Transfer.move("c", "a"),
+    Transfer.move("c", "x"),
+  ]
+
+  steps = [Transfer.move("a", "t"), batch[2], batch[1], Transfer.move("t", "b")]
+  expect_plan(batch, ["a", "b", "c", "x"], steps, [3])
+  expect way_back(steps, 4) == [:move("b", "t"), :move("c", "b"), :move("a", "c"), :move("t", "a")]
+}
+
 test "a missing source is refused, even in a transfer that would be skipped" {
   batch = [Transfer.move("a", "x"), Transfer.move("b", "y"), Transfer.move("c", "z")]
   expect plan_skipping(batch, "t", ["a", "x", "z"]) fails Problems(found)
