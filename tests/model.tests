@@ -4,13 +4,10 @@ import moveplan {
   Clash, Mismatch, Mismatches, Problem, Problems, StepBack, Transfer, plan, plan_checked,
   plan_skipping, way_back, way_back_checked,
 }
-
-const place_count = 7
-const spare = 0
-
-// There are few places, so that generated transfers often overlap.
-type AnyPlace = Int where 0 <= it < place_count
-type OrdinaryPlace = Int where 1 <= it < place_count
+import ./batches {
+  AllowedBatch, AnyPlace, AnyTransfers, choices_of_held, each_small_batch, numbers_below,
+  place_count, small_place_count, sources, spare,
+}
 
 // Each place starts with its own number as its value. The spare starts empty.
 fn start() -> List<Int?> {
@@ -91,25 +88,12 @@ fn check_plan(batch: [Transfer<Int>]) {
   }
 }
 
-fn each_small_batch() -> List<Transfer<Int>> {
-  var batch = List<Transfer<Int>>()
-  for to in 1..=4 {
-    from = each(0..=4)
-    if from != spare { batch.push(Transfer { kind: each(:move, :copy), from, to }) }
-  }
-
-  batch
-}
-
 test "every batch on four places that has one transfer for each destination" {
   check_plan(each_small_batch())
 }
 
-test "batches with repeated transfers, in any order" (
-  source_of: [OrdinaryPlace; place_count],
-  picks: List<(moveplan.Kind, OrdinaryPlace)>,
-) {
-  check_plan(picks.map(((kind, to)) => Transfer<Int> { kind, from: source_of[to], to }))
+test "batches with repeated transfers, in any order" (allowed: AllowedBatch) {
+  check_plan(allowed.list())
 }
 
 fn is_allowed(batch: [Transfer<Int>]) -> Bool {
@@ -118,10 +102,8 @@ fn is_allowed(batch: [Transfer<Int>]) -> Bool {
   )
 }
 
-test "any batch is planned, or else refused for its earliest clash" (
-  picks: List<(moveplan.Kind, AnyPlace, AnyPlace)>,
-) {
-  batch = picks.map(((kind, from, to)) => Transfer<Int> { kind, from, to })
+test "any batch is planned, or else refused for its earliest clash" (transfers: AnyTransfers) {
+  batch = transfers.list()
   for at, transfer in batch {
     if is_allowed(batch[..=at]) { continue }
     if transfer.from == spare or transfer.to == spare {
@@ -165,7 +147,7 @@ fn holding(held: [Int]) -> List<Int?> {
 }
 
 fn held_in(places: [Int?]) -> List<Int> {
-  List.filled_by(place_count, place => place).filter(place => places[place] is not none)
+  numbers_below(place_count).filter(place => places[place] is not none)
 }
 
 fn keeps_every_value(places: [Int?], held: [Int]) -> Bool { held.all(value => places.has(value)) }
@@ -269,36 +251,32 @@ fn check_crash(steps: [Transfer<Int>], saved: Int, left: [Int?], held: [Int]) {
 
 test "every batch on four places is checked against every choice of held places" {
   batch = each_small_batch()
-  for choice in 0..1 << 5 {
-    check_checked_plan(batch, [0, 1, 2, 3, 4].filter(place => ((choice >> place) & 1) == 1))
-  }
+  for held in choices_of_held(small_place_count) { check_checked_plan(batch, held) }
 }
 
 test "batches with repeated transfers are checked against any held places" (
-  source_of: [OrdinaryPlace; place_count],
-  picks: List<(moveplan.Kind, OrdinaryPlace)>,
+  allowed: AllowedBatch,
   held: List<AnyPlace>,
 ) {
-  batch = picks.map(((kind, to)) => Transfer<Int> { kind, from: source_of[to], to })
+  batch = allowed.list()
   check_checked_plan(batch, held.map(place => Int(place)))
 
   // Most of those are refused, so also try holding just the sources, which is always accepted.
-  check_checked_plan(batch, batch.map(transfer => transfer.from))
+  check_checked_plan(batch, sources(batch))
 }
 
 test "a checked plan is refused for the same clash as a plain one" (
-  picks: List<(moveplan.Kind, AnyPlace, AnyPlace)>,
+  transfers: AnyTransfers,
   held: List<AnyPlace>,
 ) {
-  batch = picks.map(((kind, from, to)) => Transfer<Int> { kind, from, to })
+  batch = transfers.list()
   check_checked_plan(batch, held.map(place => Int(place)))
 }
 
 // Tries a checked plan's steps with every count, and every choice of held places below `end`.
 fn check_any_undo(batch: [Transfer<Int>], end: Int) {
-  steps = plan_checked(batch, spare, batch.map(transfer => transfer.from))
-  for choice in 0..1 << end {
-    held = List.filled_by(end, place => place).filter(place => ((choice >> place) & 1) == 1)
+  steps = plan_checked(batch, spare, sources(batch))
+  for held in choices_of_held(end) {
     for done in 0..=steps.size {
       back = way_back_checked(steps, done, held) catch Mismatches(_) { continue }
       var places = holding(held)
@@ -308,21 +286,20 @@ fn check_any_undo(batch: [Transfer<Int>], end: Int) {
 }
 
 test "a way back that's accepted fits the held places, for every batch on four places" {
-  check_any_undo(each_small_batch(), 5)
+  check_any_undo(each_small_batch(), small_place_count)
 }
 
 test "a way back that's accepted fits the held places, for batches in any order" (
-  source_of: [OrdinaryPlace; place_count],
-  picks: List<(moveplan.Kind, OrdinaryPlace)>,
+  allowed: AllowedBatch,
 ) {
-  batch = picks.map(((kind, to)) => Transfer<Int> { kind, from: source_of[to], to })
+  batch = allowed.list()
   check_any_undo(batch, place_count)
 }
 
 test "there's a way back from any steps at all, for each count that's in range" (
-  picks: List<(moveplan.Kind, AnyPlace, AnyPlace)>,
+  transfers: AnyTransfers,
 ) {
-  steps = picks.map(((kind, from, to)) => Transfer<Int> { kind, from, to })
+  steps = transfers.list()
   for done in 0..=steps.size { expect way_back(steps, done).size <= done }
 }
 
@@ -366,10 +343,10 @@ fn check_checked_way_back(steps: [Transfer<Int>], done: Int, held: [Int]) {
 }
 
 test "any steps at all get the checked way back, or the refusal, that the held places call for" (
-  picks: List<(moveplan.Kind, AnyPlace, AnyPlace)>,
+  transfers: AnyTransfers,
   any_places: List<AnyPlace>,
 ) {
-  steps = picks.map(((kind, from, to)) => Transfer<Int> { kind, from, to })
+  steps = transfers.list()
   for done in 0..=steps.size {
     check_checked_way_back(steps, done, any_places.map(place => Int(place)))
 
@@ -401,8 +378,7 @@ fn check_skipping_plan(batch: [Transfer<Int>], held: [Int]) {
   answer = plan_skipping(batch, spare, held)
   kept = going_ahead(batch, held)
   expect answer.steps == plan_checked(kept, spare, held)
-  expect answer.skipped
-    == List.filled_by(batch.size, at => at).filter(at => not kept.has(batch[at]))
+  expect answer.skipped == numbers_below(batch.size).filter(at => not kept.has(batch[at]))
 
   places = perform_and_undo(answer.steps, held)
   for at, transfer in batch {
@@ -416,28 +392,25 @@ fn check_skipping_plan(batch: [Transfer<Int>], held: [Int]) {
 
 test "every batch on four places skips what it should for every choice of held places" {
   batch = each_small_batch()
-  for choice in 0..1 << 5 {
-    check_skipping_plan(batch, [0, 1, 2, 3, 4].filter(place => ((choice >> place) & 1) == 1))
-  }
+  for held in choices_of_held(small_place_count) { check_skipping_plan(batch, held) }
 }
 
 test "batches with repeated transfers skip what they should, in any order" (
-  source_of: [OrdinaryPlace; place_count],
-  picks: List<(moveplan.Kind, OrdinaryPlace)>,
+  allowed: AllowedBatch,
   any_places: List<AnyPlace>,
 ) {
-  batch = picks.map(((kind, to)) => Transfer<Int> { kind, from: source_of[to], to })
+  batch = allowed.list()
   held = any_places.map(place => Int(place))
   check_skipping_plan(batch, held)
 
   // Most of those have a missing source, so also try holding the sources as well.
-  check_skipping_plan(batch, held + batch.map(transfer => transfer.from))
+  check_skipping_plan(batch, held + sources(batch))
 }
 
 test "a plan that skips is refused for the same clash as a plain one" (
-  picks: List<(moveplan.Kind, AnyPlace, AnyPlace)>,
+  transfers: AnyTransfers,
   held: List<AnyPlace>,
 ) {
-  batch = picks.map(((kind, from, to)) => Transfer<Int> { kind, from, to })
+  batch = transfers.list()
   check_skipping_plan(batch, held.map(place => Int(place)))
 }

@@ -2,15 +2,10 @@
 // answer has to be the one for numbered places, which tests/model.tests checks.
 
 import moveplan {
-  Clash, Kind, Mismatches, Problems, StepBack, Transfer, plan, plan_checked, plan_skipping,
-  way_back, way_back_checked,
+  Clash, Mismatches, Problems, StepBack, Transfer, plan, plan_checked, plan_skipping, way_back,
+  way_back_checked,
 }
-
-const place_count = 7
-
-// Place 0 is the spare.
-type AnyPlace = Int where 0 <= it < place_count
-type OrdinaryPlace = Int where 1 <= it < place_count
+import ./batches { AllowedBatch, AnyPlace, AnyTransfers, OrdinaryPlace, sources, spare }
 
 data File { folder: List<Text>, name: Text, version: Int? = none }
 type Location = accumulator | register(u8) | stack(Int, u8) | global(Text)
@@ -59,12 +54,12 @@ fn named<Place: Key + Copy + Owned>(
 }
 
 fn check_names<Place: Key + Copy + Owned>(batch: [Transfer<Int>], names: [Place]) {
-  steps = plan(batch, 0) catch expected {
-    expect plan(named(batch, names), names[0]) fails Clash(clash) and clash == expected
+  steps = plan(batch, spare) catch expected {
+    expect plan(named(batch, names), names[spare]) fails Clash(clash) and clash == expected
     return
   }
 
-  expect plan(named(batch, names), names[0]) == named(steps, names)
+  expect plan(named(batch, names), names[spare]) == named(steps, names)
 }
 
 fn check_each_type(batch: [Transfer<Int>]) {
@@ -75,24 +70,19 @@ fn check_each_type(batch: [Transfer<Int>]) {
 }
 
 test "two versions of a file are swapped" {
-  spare = File { folder: ["tmp"], name: "notes" }
+  aside = File { folder: ["tmp"], name: "notes" }
   first = File { folder: ["home"], name: "notes", version: 1 }
   second = File { ..first, version: 2 }
-  expect plan([Transfer.move(first, second), Transfer.move(second, first)], spare)
-    == [Transfer.move(first, spare), Transfer.move(second, first), Transfer.move(spare, second)]
+  expect plan([Transfer.move(first, second), Transfer.move(second, first)], aside)
+    == [Transfer.move(first, aside), Transfer.move(second, first), Transfer.move(aside, second)]
 }
 
-test "a batch gets the same steps whatever its places are" (
-  source_of: [OrdinaryPlace; place_count],
-  picks: List<(Kind, OrdinaryPlace)>,
-) {
-  check_each_type(picks.map(((kind, to)) => Transfer<Int> { kind, from: source_of[to], to }))
+test "a batch gets the same steps whatever its places are" (allowed: AllowedBatch) {
+  check_each_type(allowed.list())
 }
 
-test "a batch is refused for the same clash whatever its places are" (
-  picks: List<(Kind, AnyPlace, AnyPlace)>,
-) {
-  check_each_type(picks.map(((kind, from, to)) => Transfer<Int> { kind, from, to }))
+test "a batch is refused for the same clash whatever its places are" (transfers: AnyTransfers) {
+  check_each_type(transfers.list())
 }
 
 fn named_back<Place: Key + Copy + Owned>(step: StepBack<Int>, names: [Place]) -> StepBack<Place> {
@@ -108,14 +98,14 @@ fn check_checked_names<Place: Key + Copy + Owned>(
   names: [Place],
 ) {
   held_names = held.map(place => names[place])
-  steps = plan_checked(batch, 0, held) catch Problems(expected) {
-    expect plan_checked(named(batch, names), names[0], held_names) fails Problems(found)
+  steps = plan_checked(batch, spare, held) catch Problems(expected) {
+    expect plan_checked(named(batch, names), names[spare], held_names) fails Problems(found)
       and found == expected
 
     return
   }
 
-  expect plan_checked(named(batch, names), names[0], held_names) == named(steps, names)
+  expect plan_checked(named(batch, names), names[spare], held_names) == named(steps, names)
   for done in 0..=steps.size {
     expect way_back(named(steps, names), done)
       == way_back(steps, done).map(step => named_back(step, names))
@@ -144,12 +134,11 @@ fn check_checked_back_names<Place: Key + Copy + Owned>(
 }
 
 test "a batch gets the same problems, or the same way back, whatever its places are" (
-  source_of: [OrdinaryPlace; place_count],
-  picks: List<(Kind, OrdinaryPlace)>,
+  allowed: AllowedBatch,
   any_places: List<AnyPlace>,
 ) {
-  batch = picks.map(((kind, to)) => Transfer<Int> { kind, from: source_of[to], to })
-  for held in [any_places.map(place => Int(place)), batch.map(transfer => transfer.from)] {
+  batch = allowed.list()
+  for held in [any_places.map(place => Int(place)), sources(batch)] {
     check_checked_names(batch, held, files)
     check_checked_names(batch, held, locations)
     check_checked_names(batch, held, optionals)
@@ -162,18 +151,17 @@ fn check_skipping_names<Place: Key + Copy + Owned>(
   held: [Int],
   names: [Place],
 ) {
-  expected = plan_skipping(batch, 0, held)
-  answer = plan_skipping(named(batch, names), names[0], held.map(place => names[place]))
+  expected = plan_skipping(batch, spare, held)
+  answer = plan_skipping(named(batch, names), names[spare], held.map(place => names[place]))
   expect answer.steps == named(expected.steps, names) and answer.skipped == expected.skipped
 }
 
 test "a batch has the same transfers skipped whatever its places are" (
-  source_of: [OrdinaryPlace; place_count],
-  picks: List<(Kind, OrdinaryPlace)>,
+  allowed: AllowedBatch,
   others: List<OrdinaryPlace>,
 ) {
-  batch = picks.map(((kind, to)) => Transfer<Int> { kind, from: source_of[to], to })
-  held = batch.map(transfer => transfer.from) + others.map(place => Int(place))
+  batch = allowed.list()
+  held = sources(batch) + others.map(place => Int(place))
   check_skipping_names(batch, held, files)
   check_skipping_names(batch, held, locations)
   check_skipping_names(batch, held, optionals)
