@@ -9,14 +9,25 @@ import ./batches {
   place_count, small_place_count, sources, spare,
 }
 
-// Each place starts with its own number as its value. The spare starts empty.
-fn start() -> List<Int?> {
-  List.filled_by(place_count, place => if place == spare { none } else { some(place) })
+// Each held place starts with its own number as its value.
+fn holding(held: [Int]) -> List<Int?> {
+  List.filled_by(place_count, place => if held.has(place) { some(place) } else { none })
 }
 
-fn all_at_once(batch: [Transfer<Int>], moves_empty: Bool) -> List<Int?> {
-  before = start()
-  var after = start()
+// Performs a step, which has to send a value to another place. Without `moves_empty`, it's
+// performed as a copy.
+fn perform(edit places: List<Int?>, step: Transfer<Int>, moves_empty: Bool = true) {
+  expect step.from != step.to and places[step.from] is not none
+  places[step.to] = places[step.from]
+  if moves_empty and step.kind == :move { places[step.from] = none }
+}
+
+// `plan` isn't told what's held, so its steps are tried with a value in every place but the spare.
+const all_but_spare: List<Int> = numbers_below(place_count).filter(place => place != spare)
+
+fn all_at_once(batch: [Transfer<Int>], moves_empty: Bool = true) -> List<Int?> {
+  before = holding(all_but_spare)
+  var after = holding(all_but_spare)
   for transfer in batch {
     if moves_empty and transfer.kind == :move { after[transfer.from] = none }
   }
@@ -25,14 +36,9 @@ fn all_at_once(batch: [Transfer<Int>], moves_empty: Bool) -> List<Int?> {
   after
 }
 
-fn one_at_a_time(steps: [Transfer<Int>], moves_empty: Bool) -> List<Int?> {
-  var places = start()
-  for step in steps {
-    expect step.from != step.to and places[step.from] is not none
-    places[step.to] = places[step.from]
-    if moves_empty and step.kind == :move { places[step.from] = none }
-  }
-
+fn one_at_a_time(steps: [Transfer<Int>], moves_empty: Bool = true) -> List<Int?> {
+  var places = holding(all_but_spare)
+  for step in steps { perform(edit places, step, moves_empty) }
   places
 }
 
@@ -58,10 +64,11 @@ fn cycle_count(batch: [Transfer<Int>]) -> Int {
 
 fn check_plan(batch: [Transfer<Int>]) {
   steps = plan(batch, spare)
-  expect one_at_a_time(steps, true) == all_at_once(batch, true)
+  expect one_at_a_time(steps) == all_at_once(batch)
 
   // Registers are never emptied, so the spare keeps a value that nobody needs.
-  expect one_at_a_time(steps, false)[1..] == all_at_once(batch, false)[1..]
+  expect one_at_a_time(steps, moves_empty: false)[1..]
+    == all_at_once(batch, moves_empty: false)[1..]
 
   expect steps.count(step => step.to == spare) == cycle_count(batch)
   for place in 1..place_count {
@@ -80,11 +87,11 @@ fn check_plan(batch: [Transfer<Int>]) {
     expect not steps[at..].any(later => later.kind == :move and later.from == step.to)
       or step.to == spare
     if batch.any(transfer => transfer.kind == :move and transfer.from == step.to) {
-      expect one_at_a_time(steps[..at], true)[step.to] is none
+      expect one_at_a_time(steps[..at])[step.to] is none
     }
 
     // The spare is empty again before the next cycle is saved to it.
-    if step.to == spare { expect one_at_a_time(steps[..at], true)[spare] is none }
+    if step.to == spare { expect one_at_a_time(steps[..at])[spare] is none }
   }
 }
 
@@ -141,87 +148,94 @@ fn expected_problems(batch: [Transfer<Int>], held: [Int]) -> List<Problem> {
   problems
 }
 
-// Each held place starts with its own number as its value.
-fn holding(held: [Int]) -> List<Int?> {
-  List.filled_by(place_count, place => if held.has(place) { some(place) } else { none })
-}
-
 fn held_in(places: [Int?]) -> List<Int> {
   numbers_below(place_count).filter(place => places[place] is not none)
 }
 
-fn keeps_every_value(places: [Int?], held: [Int]) -> Bool { held.all(value => places.has(value)) }
+fn keeps_every_value(places: [Int?], start: [Int]) -> Bool { start.all(value => places.has(value)) }
+
+// Returns whether a checked plan should be refused, for `plan`'s clash or else for these problems.
+// If so, it also checks that `make_plan` fails with just that.
+fn check_refusal<Answer>(
+  batch: [Transfer<Int>],
+  problems: [Problem],
+  make_plan: fn() -> Answer fails Clash | Problems,
+) -> Bool {
+  _ = plan(batch, spare) catch expected {
+    expect make_plan() fails Clash(clash) and clash == expected
+    return true
+  }
+
+  if problems.is_empty() { return false }
+  expect make_plan() fails Problems(found) and found.all == problems
+  true
+}
 
 fn check_checked_plan(batch: [Transfer<Int>], held: [Int]) {
-  steps = plan(batch, spare) catch expected {
-    expect plan_checked(batch, spare, held) fails Clash(clash) and clash == expected
-    return
-  }
-
   problems = expected_problems(batch, held)
-  if not problems.is_empty() {
-    expect plan_checked(batch, spare, held) fails Problems(found) and found.all == problems
-    return
-  }
+  if check_refusal(batch, problems, () => plan_checked(batch, spare, held)) { return }
 
-  expect plan_checked(batch, spare, held) == steps
+  steps = plan_checked(batch, spare, held)
+  expect steps == plan(batch, spare)
   _ = perform_and_undo(steps, held)
 }
 
 // What a copy that was cut short leaves at its destination. It's no place's value.
 const junk = -1
 
-// Returns what the places hold after the steps, having tried the way back from each of them, and
-// from a crash before, during and after each.
-fn perform_and_undo(steps: [Transfer<Int>], held: [Int]) -> List<Int?> {
-  var places = holding(held)
+// Returns what the places hold after the steps, if those in `start` are held at first. On the way,
+// it tries the way back from each step, and from a crash before, during and after each.
+fn perform_and_undo(steps: [Transfer<Int>], start: [Int]) -> List<Int?> {
+  var places = holding(start)
   for at, step in steps {
-    check_way_back(steps, at, places, held)
-    check_crash(steps, at, places, held)
+    check_way_back(steps, at, places, start)
+    check_crash(steps, at, places, start)
     if step.kind == :copy {
       places[step.to] = junk
-      check_crash(steps, at, places, held)
+      check_crash(steps, at, places, start)
     }
 
-    expect places[step.from] is not none
-    places[step.to] = places[step.from]
-    if step.kind == :move { places[step.from] = none }
-    expect keeps_every_value(places, held)
-    check_crash(steps, at, places, held)
+    perform(edit places, step)
+    expect keeps_every_value(places, start)
+    check_crash(steps, at, places, start)
   }
 
-  check_way_back(steps, steps.size, places, held)
-  check_crash(steps, steps.size, places, held)
+  check_way_back(steps, steps.size, places, start)
+  check_crash(steps, steps.size, places, start)
   places
 }
 
-fn was_changed(done: [Transfer<Int>], place: Int) -> Bool {
-  done.any(step => step.to == place or (step.kind == :move and step.from == place))
+// `reached` is what the places hold after exactly `done` steps.
+fn check_way_back(steps: [Transfer<Int>], done: Int, reached: [Int?], start: [Int]) {
+  back = way_back(steps, done)
+  expect_restores(back, reached, start)
+  expect back.size <= done
+  for step in back {
+    expect match step {
+      :move(from, to) => was_changed(steps[..done], from) and was_changed(steps[..done], to)
+      :remove(place) => was_changed(steps[..done], place)
+    }
+  }
 }
 
-// `reached` is what the places hold after the steps that were done.
-fn check_way_back(steps: [Transfer<Int>], done: Int, reached: [Int?], held: [Int]) {
-  back = way_back(steps, done)
-  expect back.size <= done
+fn was_changed(steps: [Transfer<Int>], place: Int) -> Bool {
+  steps.any(step => step.to == place or (step.kind == :move and step.from == place))
+}
 
+// `done` is the last count that was saved before a crash, and `reached` is what the places hold.
+fn check_crash(steps: [Transfer<Int>], done: Int, reached: [Int?], start: [Int]) {
+  expect_restores(way_back_checked(steps, done, held_in(reached)), reached, start)
+}
+
+// Performs a way back, which has to lose no value, and leave the places as they started.
+fn expect_restores(back: [StepBack<Int>], reached: [Int?], start: [Int]) {
   var places = copy reached
   for step in back {
-    match step {
-      :move(from, to) => {
-        expect places[from] is not none and places[to] is none
-        expect was_changed(steps[..done], from) and was_changed(steps[..done], to)
-        places.swap(from, to)
-      }
-      :remove(place) => {
-        expect places[place] is not none and was_changed(steps[..done], place)
-        places[place] = none
-      }
-    }
-
-    expect keeps_every_value(places, held)
+    go_back(edit places, step)
+    expect keeps_every_value(places, start)
   }
 
-  expect places == holding(held)
+  expect places == holding(start)
 }
 
 // Performs a step back, which has to find a value to move or remove, and mustn't replace one.
@@ -236,17 +250,6 @@ fn go_back(edit places: List<Int?>, step: StepBack<Int>) {
       places[place] = none
     }
   }
-}
-
-// `saved` is the last count that was saved before a crash, and `left` is what the places then hold.
-fn check_crash(steps: [Transfer<Int>], saved: Int, left: [Int?], held: [Int]) {
-  var places = copy left
-  for step in way_back_checked(steps, saved, held_in(left)) {
-    go_back(edit places, step)
-    expect keeps_every_value(places, held)
-  }
-
-  expect places == holding(held)
 }
 
 test "every batch on four places is checked against every choice of held places" {
@@ -364,16 +367,8 @@ fn going_ahead(batch: [Transfer<Int>], held: [Int]) -> List<Transfer<Int>> {
 }
 
 fn check_skipping_plan(batch: [Transfer<Int>], held: [Int]) {
-  _ = plan(batch, spare) catch expected {
-    expect plan_skipping(batch, spare, held) fails Clash(clash) and clash == expected
-    return
-  }
-
   problems = expected_problems(batch, held).filter(problem => problem is not :lost_value(_))
-  if not problems.is_empty() {
-    expect plan_skipping(batch, spare, held) fails Problems(found) and found.all == problems
-    return
-  }
+  if check_refusal(batch, problems, () => plan_skipping(batch, spare, held)) { return }
 
   answer = plan_skipping(batch, spare, held)
   kept = going_ahead(batch, held)
