@@ -1,5 +1,5 @@
 // Plans over a user's own types of place. Only whether two places are equal should matter, so the
-// answer has to be the one for numbered places, which tests/model.tests checks.
+// answer has to be the one for numbered places, which the tests against slow models check.
 
 import moveplan {
   Clash, Mismatches, Problems, StepBack, Transfer, plan, plan_checked, plan_skipping, way_back,
