@@ -1,11 +1,12 @@
-// Checks that the work of planning grows in line with the batch. The work is counted and not timed,
-// so the speed of the machine makes no difference. test/large.stet limits real time and memory.
+// Checks that each call's work grows in line with its input. The work is counted and not timed, so
+// the speed of the machine makes no difference. The scripts in test/ limit real time and memory.
 
 import moveplan {
   Kind, Mismatches, Problems, Transfer, plan, plan_checked, plan_skipping, way_back,
   way_back_checked,
 }
 import runtime
+import ./batches { sources }
 
 const spare = -1
 
@@ -32,14 +33,10 @@ fn work_so_far() -> Int {
   runtime.read(:test_steps) else panic("tests count their steps")
 }
 
-fn work_to_plan(batch: [Transfer<Int>], is_refused: Bool) -> Int {
+// The work of just this call, without that of making its input.
+fn work_of<Answer, E>(call: fn() -> Answer fails E) -> Int {
   before = work_so_far()
-  if is_refused {
-    expect plan(batch, spare) fails :same_destination(_, _)
-  } else {
-    _ = plan(batch, spare)
-  }
-
+  _ = call()
   work_so_far() - before
 }
 
@@ -50,51 +47,42 @@ fn expect_linear_work(work_for_size: fn(Int) -> Int) {
   expect 250 <= small and large <= 9 * small
 }
 
-fn expect_linear(is_refused: Bool, batch_of_size: fn(Int) -> List<Transfer<Int>>) {
-  expect_linear_work(size => work_to_plan(batch_of_size(size), is_refused))
-}
+fn work_to_plan(batch: [Transfer<Int>]) -> Int { work_of(() => plan(batch, spare)) }
 
 test "planning takes linear work for a batch of any shape, in either order" {
   shape = each(Shape.all)
   kind = each(Kind.all)
-  expect_linear(false, size => shape.batch(kind, size))
-  expect_linear(false, size => shape.batch(kind, size).reversed())
+  expect_linear_work(size => work_to_plan(shape.batch(kind, size)))
+  expect_linear_work(size => work_to_plan(shape.batch(kind, size).reversed()))
 }
 
 test "repeated transfers take linear work" {
   shape = each(Shape.all)
-  expect_linear(false, size => shape.batch(:copy, size) + shape.batch(:move, size))
+  expect_linear_work(size => work_to_plan(shape.batch(:copy, size) + shape.batch(:move, size)))
 }
 
 test "a clash at the end of a batch is found with linear work" {
-  expect_linear(true, size => Shape.chain.batch(:move, size) + [Transfer.move(0, size - 1)])
-}
-
-fn sources(batch: [Transfer<Int>]) -> List<Int> { batch.map(transfer => transfer.from) }
-
-fn work_to_check(batch: [Transfer<Int>], held: [Int], is_refused: Bool) -> Int {
-  before = work_so_far()
-  if is_refused {
-    expect plan_checked(batch, spare, held) fails Problems(_)
-  } else {
-    _ = plan_checked(batch, spare, held)
-  }
-
-  work_so_far() - before
+  expect_linear_work(size => {
+    batch = Shape.chain.batch(:move, size) + [Transfer.move(0, size - 1)]
+    work_of(() => { expect plan(batch, spare) fails :same_destination(_, _) })
+  })
 }
 
 test "checking takes linear work for a batch of any shape" {
   shape = each(Shape.all)
   expect_linear_work(size => {
     batch = shape.batch(:move, size)
-    work_to_check(batch, sources(batch), false)
+    held = sources(batch)
+    work_of(() => plan_checked(batch, spare, held))
   })
 }
 
 test "a missing source and a lost value at every transfer take linear work" {
   expect_linear_work(size => {
     batch = Shape.separate.batch(:move, size)
-    work_to_check(batch + batch, batch.map(transfer => transfer.to), true)
+    repeated = batch + batch
+    held = batch.map(transfer => transfer.to)
+    work_of(() => { expect plan_checked(repeated, spare, held) fails Problems(_) })
   })
 }
 
@@ -104,9 +92,7 @@ test "the way back takes linear work for a batch of any shape" {
   expect_linear_work(size => {
     batch = shape.batch(kind, size)
     steps = plan_checked(batch, spare, sources(batch))
-    before = work_so_far()
-    _ = way_back(steps, steps.size)
-    work_so_far() - before
+    work_of(() => way_back(steps, steps.size))
   })
 }
 
@@ -118,18 +104,16 @@ test "the checked way back takes linear work for a batch of any shape, even if i
     batch = shape.batch(kind, size)
     held = sources(batch)
     steps = plan_checked(batch, spare, held)
-    before = work_so_far()
-    _ = way_back_checked(steps, 0, held)
-    expect way_back_checked(steps, steps.size - 1, []) fails Mismatches(_)
-    work_so_far() - before
+    work_of(() => {
+      _ = way_back_checked(steps, 0, held)
+      expect way_back_checked(steps, steps.size - 1, []) fails Mismatches(_)
+    })
   })
 }
 
 fn work_to_skip(batch: [Transfer<Int>]) -> Int {
   held = sources(batch) + batch.map(transfer => transfer.to)
-  before = work_so_far()
-  _ = plan_skipping(batch, spare, held)
-  work_so_far() - before
+  work_of(() => plan_skipping(batch, spare, held))
 }
 
 // Every place is held, so a skip spreads through the whole of a chain or a tree.
