@@ -4,14 +4,10 @@
 
 import moveplan { Transfer, plan }
 import tasks
-
-const size = 1_000_000
-const spare = size
+import ./support { WrongAnswer, places_after, size, spare, timed }
 
 // The time is over ten times what it should take, and quadratic work would take far longer.
 const limits = tasks.Limits { cpu: :total(20s), memory: 1 << 30 }
-
-data WrongPlan { shape: Text }
 
 data Cell { row: Int, column: Int }
 type Location = register(Int) | stack(Int)
@@ -19,35 +15,18 @@ type Location = register(Int) | stack(Int)
 // The batch has one move to each place, and `source_of` says where it comes from.
 fn check(shape: Str, step_count: Int, source_of: fn(Int) -> Int) {
   batch = List.filled_by(size, to => Transfer.move(source_of(to), to))
-  steps = plan_within_limits(shape, batch, spare)
-
-  var places = List.filled_by(size, place => some(place))
-  places.push(none)
-  for step in steps {
-    places[step.to] = places[step.from]
-    if step.kind == :move { places[step.from] = none }
-  }
-
+  steps = timed(shape, limits, () => plan(batch, spare))
+  places = places_after(steps)
   is_right = batch.all(transfer => places[transfer.to] == transfer.from) and places[spare] is none
-  if not is_right or steps.size != step_count { fail WrongPlan { shape } }
+  if not is_right or steps.size != step_count { fail WrongAnswer { name: shape } }
 }
 
 // The batch is one cycle, between the places that `name` gives for the numbers.
 fn check_names<Place: Key + Copy + Owned>(shape: Str, name: fn(Int) -> Place) {
   batch = List.filled_by(size, to => Transfer.move(name((to + 1) % size), name(to)))
-  steps = plan_within_limits(shape, batch, name(spare))
-  if steps.size != size + 1 { fail WrongPlan { shape } }
-}
-
-fn plan_within_limits<Place: Key + Copy + Owned>(
-  shape: Str,
-  batch: [Transfer<Place>],
-  spare_place: Place,
-) -> List<Transfer<Place>> {
-  started = Clock.monotonic()
-  steps = tasks.isolated(limits, () => plan(batch, spare_place))
-  Console.print("{shape}: {steps.size} steps in {(Clock.monotonic() - started).ms()} ms")
-  steps
+  spare_place = name(spare)
+  steps = timed(shape, limits, () => plan(batch, spare_place))
+  if steps.size != size + 1 { fail WrongAnswer { name: shape } }
 }
 
 fn main() {

@@ -6,46 +6,30 @@ import moveplan {
   way_back_checked,
 }
 import tasks
+import ./support { WrongAnswer, places_after, size, spare, timed }
 
-const size = 1_000_000
-const spare = size
 const limits = tasks.Limits { cpu: :total(10s), memory: 1 << 30 }
-
-data WrongAnswer { name: Text }
-
-fn within_limits<Answer: Copy + Owned, E: Copy>(name: Str, work: fn() -> Answer fails E) -> Answer {
-  started = Clock.monotonic()
-  answer = tasks.isolated(limits, () => work())
-  Console.print("{name}: {(Clock.monotonic() - started).ms()} ms")
-  answer
-}
 
 // Every place but the spare is held, and `next` says where its value goes.
 fn check(shape: Str, kind: Kind, step_count: Int, next: fn(Int) -> Int) {
   batch = List.filled_by(size, from => Transfer { kind, from, to: next(from) })
   held = List.filled_by(size, place => place)
-  steps = within_limits(shape, () => plan_checked(batch, spare, held))
+  steps = timed(shape, limits, () => plan_checked(batch, spare, held))
   if steps.size != step_count { fail WrongAnswer { name: shape } }
 
   for done in [size / 2, steps.size] { check_way_back("{shape}, back from {done}", steps, done) }
 }
 
 fn check_way_back(name: Str, steps: [Transfer<Int>], done: Int) {
-  start = List.filled_by(size + 1, place => if place == spare { none } else { some(place) })
-  var places = copy start
-  for step in steps[..done] {
-    places[step.to] = places[step.from]
-    if step.kind == :move { places[step.from] = none }
-  }
-
-  for step in within_limits(name, () => way_back(steps, done)) {
+  var places = places_after(steps[..done])
+  for step in timed(name, limits, () => way_back(steps, done)) {
     match step {
       :move(from, to) => places[to] = places[from].take()
       :remove(place) => places[place] = none
     }
   }
 
-  if places != start { fail WrongAnswer { name } }
+  if places != places_after([]) { fail WrongAnswer { name } }
 }
 
 fn problems_if_nothing_is_held(batch: [Transfer<Int>]) -> List<Problem> {
@@ -56,7 +40,7 @@ fn problems_if_nothing_is_held(batch: [Transfer<Int>]) -> List<Problem> {
 fn check_refusal() {
   name = "a million missing sources"
   batch = List.filled_by(size, from => Transfer.move(from, (from + 1) % size))
-  problems = within_limits(name, () => problems_if_nothing_is_held(batch))
+  problems = timed(name, limits, () => problems_if_nothing_is_held(batch))
   if problems != List.filled_by(size, Problem.missing_source) { fail WrongAnswer { name } }
 }
 
@@ -75,12 +59,12 @@ fn check_crash() {
   held = List.filled_by(size + 1, place => place).filter(place => place != steps[finished - 1].from)
   for saved in [finished - 1, finished] {
     name = "a crash after {finished} steps, with a count of {saved}"
-    back = within_limits(name, () => way_back_checked(steps, saved, held))
+    back = timed(name, limits, () => way_back_checked(steps, saved, held))
     if back != way_back(steps, finished) { fail WrongAnswer { name } }
   }
 
   refusal = "a million places that should be held"
-  mismatches = within_limits(refusal, () => mismatches_if_nothing_is_held(steps, finished))
+  mismatches = timed(refusal, limits, () => mismatches_if_nothing_is_held(steps, finished))
   if mismatches.map(it => it.place(steps)).sorted() != held { fail WrongAnswer { name: refusal } }
 }
 
@@ -89,7 +73,7 @@ fn check_skipping_half() {
   batch = List.filled_by(size, from => Transfer.move(from, size + from))
   evens = List.filled_by(size / 2, half => 2 * half)
   held = List.filled_by(size, place => place) + evens.map(even => size + even)
-  answer = within_limits(name, () => plan_skipping(batch, -1, held))
+  answer = timed(name, limits, () => plan_skipping(batch, -1, held))
   if answer.skipped != evens or answer.steps != evens.map(even => batch[even + 1]) {
     fail WrongAnswer { name }
   }
@@ -99,7 +83,7 @@ fn check_skipping_half() {
 fn check_skipping_chain(name: Str, link: fn(Int) -> Transfer<Int>) {
   batch = List.filled_by(size, link)
   held = List.filled_by(size + 1, place => place)
-  answer = within_limits(name, () => plan_skipping(batch, -1, held))
+  answer = timed(name, limits, () => plan_skipping(batch, -1, held))
   if answer.skipped != held[..size] or not answer.steps.is_empty() { fail WrongAnswer { name } }
 }
 
