@@ -1,6 +1,5 @@
-// A generic function is only proved for the types that it's given. These calls have the package's
-// claims proved for the kinds of place that a user would choose. demo/main.stet adds Str for the
-// calls that it makes, and for `plan` a variant without fields.
+// A generic function is only proved for the types that it's given. This file gives all five calls
+// each kind of place that a user would choose. To add a type, add one `prove_for_` function.
 
 import ./moveplan {
   StepBack, Transfer, fits_held, is_held_after, plan, plan_checked, plan_skipping, undoes, way_back,
@@ -10,39 +9,71 @@ import ./moveplan {
 // A record that owns memory.
 pub data File { folder: List<Text>, name: Text, version: Int? }
 
+// A variant whose cases have no fields.
+pub type Register = rax | rdi | rsi | rdx
+
 // A variant whose cases have fields.
 pub type Location = accumulator | register(u8) | stack(Int, u8) | global(Text)
 
-// A type that contains itself. It's the only one here whose places can be too deep to compare, and
-// so the only one whose plan may panic.
+// A type that contains itself.
 pub type Access = variable(Text) | field(Access, Text)
 
-pub fn plan_numbers(batch: [Transfer<Int>], spare: Int) -> List<Transfer<Int>> {
+pub fn prove_for_int(input: Input<Int>) {
   claim never panics
 
-  plan(batch, spare)
+  make_every_call(input)
 }
 
-pub fn plan_names(batch: [Transfer<Text>], spare: Text) -> List<Transfer<Text>> {
+pub fn prove_for_text(input: Input<Text>) {
   claim never panics
 
-  plan(batch, spare)
+  make_every_call(input)
 }
 
-pub fn plan_files(batch: [Transfer<File>], spare: File) -> List<Transfer<File>> {
+pub fn prove_for_str(input: Input<Str>) {
   claim never panics
 
-  plan(batch, spare)
+  make_every_call(input)
 }
 
-pub fn plan_locations(batch: [Transfer<Location>], spare: Location) -> List<Transfer<Location>> {
+pub fn prove_for_file(input: Input<File>) {
   claim never panics
 
-  plan(batch, spare)
+  make_every_call(input)
 }
 
-pub fn plan_accesses(batch: [Transfer<Access>], spare: Access) -> List<Transfer<Access>> {
-  plan(batch, spare)
+pub fn prove_for_register(input: Input<Register>) {
+  claim never panics
+
+  make_every_call(input)
+}
+
+pub fn prove_for_location(input: Input<Location>) {
+  claim never panics
+
+  make_every_call(input)
+}
+
+// Only these places can be too deep to compare, which is the one panic that the five calls allow.
+pub fn prove_for_access(input: Input<Access>) { make_every_call(input) }
+
+// Any arguments at all. `start` has the places that are held before the first step, and `held` has
+// those that are held when the checked way back is asked for.
+pub data Input<Place> {
+  batch: [Transfer<Place>],
+  spare: Place,
+  start: [Place],
+  done: Int,
+  held: [Place],
+}
+
+// Each refusal is caught, so that it doesn't keep any input from the calls that follow.
+fn make_every_call<Place: Key + Copy>(input: Input<Place>) {
+  Input { batch, spare, start, done, held } = input
+  _ = plan(batch, spare) catch _ {}
+  _ = check_and_undo(batch, spare, start, done) catch _ {}
+  _ = skip_and_undo(batch, spare, start, done) catch _ {}
+  _ = check_and_recover(batch, spare, start, done, held) catch _ {}
 }
 
 // The two calls fit together: the way back undoes any number of any checked plan's steps.
@@ -91,112 +122,4 @@ fn check_and_recover<Place: Key + Copy>(
 
   steps = plan_checked(batch, spare, start)
   (steps, way_back_checked(steps, done, held))
-}
-
-pub fn undo_numbers(batch: [Transfer<Int>], spare: Int, held: [Int], done: Int) {
-  claim never panics
-
-  _ = check_and_undo(batch, spare, held, done)
-}
-
-pub fn undo_names(batch: [Transfer<Text>], spare: Text, held: [Text], done: Int) {
-  claim never panics
-
-  _ = check_and_undo(batch, spare, held, done)
-}
-
-pub fn undo_files(batch: [Transfer<File>], spare: File, held: [File], done: Int) {
-  claim never panics
-
-  _ = check_and_undo(batch, spare, held, done)
-}
-
-pub fn undo_locations(batch: [Transfer<Location>], spare: Location, held: [Location], done: Int) {
-  claim never panics
-
-  _ = check_and_undo(batch, spare, held, done)
-}
-
-pub fn undo_accesses(batch: [Transfer<Access>], spare: Access, held: [Access], done: Int) {
-  _ = check_and_undo(batch, spare, held, done)
-}
-
-pub fn skip_numbers(batch: [Transfer<Int>], spare: Int, held: [Int], done: Int) {
-  claim never panics
-
-  _ = skip_and_undo(batch, spare, held, done)
-}
-
-pub fn skip_names(batch: [Transfer<Text>], spare: Text, held: [Text], done: Int) {
-  claim never panics
-
-  _ = skip_and_undo(batch, spare, held, done)
-}
-
-pub fn skip_files(batch: [Transfer<File>], spare: File, held: [File], done: Int) {
-  claim never panics
-
-  _ = skip_and_undo(batch, spare, held, done)
-}
-
-pub fn skip_locations(batch: [Transfer<Location>], spare: Location, held: [Location], done: Int) {
-  claim never panics
-
-  _ = skip_and_undo(batch, spare, held, done)
-}
-
-pub fn skip_accesses(batch: [Transfer<Access>], spare: Access, held: [Access], done: Int) {
-  _ = skip_and_undo(batch, spare, held, done)
-}
-
-pub fn recover_numbers(batch: [Transfer<Int>], spare: Int, start: [Int], done: Int, held: [Int]) {
-  claim never panics
-
-  _ = check_and_recover(batch, spare, start, done, held)
-}
-
-pub fn recover_names(batch: [Transfer<Text>], spare: Text, start: [Text], done: Int, held: [Text]) {
-  claim never panics
-
-  _ = check_and_recover(batch, spare, start, done, held)
-}
-
-pub fn recover_borrowed_names(
-  batch: [Transfer<Str>],
-  spare: Str,
-  start: [Str],
-  done: Int,
-  held: [Str],
-) {
-  claim never panics
-
-  _ = check_and_recover(batch, spare, start, done, held)
-}
-
-pub fn recover_files(batch: [Transfer<File>], spare: File, start: [File], done: Int, held: [File]) {
-  claim never panics
-
-  _ = check_and_recover(batch, spare, start, done, held)
-}
-
-pub fn recover_locations(
-  batch: [Transfer<Location>],
-  spare: Location,
-  start: [Location],
-  done: Int,
-  held: [Location],
-) {
-  claim never panics
-
-  _ = check_and_recover(batch, spare, start, done, held)
-}
-
-pub fn recover_accesses(
-  batch: [Transfer<Access>],
-  spare: Access,
-  start: [Access],
-  done: Int,
-  held: [Access],
-) {
-  _ = check_and_recover(batch, spare, start, done, held)
 }
