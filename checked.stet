@@ -63,8 +63,7 @@ pub fn plan_checked<Place: Key + Copy>(
   if held.has(spare) and steps.any(step => step.to == spare) { problems.push(:spare_in_use) }
   if not problems.is_empty() { fail Problems { all: problems } }
 
-  proof checked_plan_is_reversible(steps, batch, spare, held)
-  proof reversible_steps_lose_nothing(steps, held)
+  proof checked_plan_is_safe(steps, batch, spare, held)
   steps
 }
 

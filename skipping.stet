@@ -61,43 +61,32 @@ pub fn plan_skipping<Place: Key + Copy>(
     others = found.all.filter(problem => problem is not :lost_value(_))
     proof other_problems_decide(others, batch, spare, held)
     if not others.is_empty() { fail Problems { all: others } }
-    return skip_taken(batch, spare, held)
+
+    // The transfers that are kept have no problems, so they needn't be checked again.
+    (kept, skipped) = skip_taken(batch, check_batch(batch, spare), held)
+    proof rest_has_no_problems(batch, spare, held, skipped)
+    kept_steps = plan(kept, spare)
+
+    proof skipped_are_left_alone(kept_steps, batch, spare, held, skipped)
+    proof checked_plan_is_safe(kept_steps, kept, spare, held)
+    return SkippingPlan { steps: kept_steps, skipped }
   }
 
   proof all_remain(batch, [])
   SkippingPlan { steps, skipped: [] }
 }
 
-// Plans a batch whose only problems are lost values.
+// Returns the transfers that go ahead, and the indexes of the others. `source_of` has the source of
+// each of the batch's destinations.
 fn skip_taken<Place: Key + Copy>(
   batch: [Transfer<Place>],
-  spare: Place,
+  source_of: Map<Place, Place>,
   held: [Place],
-) -> SkippingPlan<Place> fails Clash {
-  proved require is_allowed(batch, spare) and can_skip(batch, spare, held)
-  claim succeeds
-  claim if succeeds {
-    are_rising(result.skipped, batch.size)
-      and skips_taken(result.skipped, batch, held)
-      and skips_fewest(result.skipped, batch, held)
-  }
+) -> (List<Transfer<Place>>, List<Int>) {
+  proved require lists_sources(source_of, batch)
+  claim result.0 == remaining(batch, result.1) and are_rising(result.1, batch.size)
+  claim skips_taken(result.1, batch, held) and skips_fewest(result.1, batch, held)
 
-  claim if succeeds {
-    rest = remaining(batch, result.skipped)
-    is_allowed(rest, spare)
-      and has_no_problems(rest, spare, held)
-      and result.steps == plan(rest, spare)
-  }
-
-  claim if succeeds {
-    is_done_or_skipped(result.steps, result.skipped, batch, held)
-  }
-
-  claim if succeeds {
-    loses_nothing(result.steps, held) and is_reversible(result.steps, held)
-  }
-
-  source_of = check_batch(batch, spare)
   going = without_taken(source_of, held)
   var kept = List<Transfer<Place>>(), skipped = List<Int>()
   for at, transfer in batch {
@@ -112,14 +101,7 @@ fn skip_taken<Place: Key + Copy>(
   }
 
   proof skips_are_right(batch, held, source_of, going, skipped)
-  proof rest_has_no_problems(batch, spare, held, skipped)
-  steps = plan(kept, spare)
-
-  proof skipped_are_left_alone(steps, batch, spare, held, skipped)
-  proof spare_is_for_cycles(steps, kept, spare)
-  proof checked_plan_is_reversible(steps, kept, spare, held)
-  proof reversible_steps_lose_nothing(steps, held)
-  SkippingPlan { steps, skipped }
+  (kept, skipped)
 }
 
 // Given the source of each destination, drops the destinations whose values have nowhere to go.

@@ -3,6 +3,21 @@
 
 part of moveplan
 
+// The plan for a batch with no problems loses nothing, and can be undone.
+proof fn checked_plan_is_safe<Place: Key + Copy>(
+  steps: [Transfer<Place>],
+  batch: [Transfer<Place>],
+  spare: Place,
+  held: [Place],
+) {
+  require is_plan_for(steps, batch, spare), has_no_problems(batch, spare, held)
+  claim is_reversible(steps, held), loses_nothing(steps, held)
+
+  spare_is_for_cycles(steps, batch, spare)
+  checked_plan_is_reversible(steps, batch, spare, held)
+  reversible_steps_lose_nothing(steps, held)
+}
+
 proof fn checked_plan_is_reversible<Place: Key + Copy>(
   steps: [Transfer<Place>],
   batch: [Transfer<Place>],
