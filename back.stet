@@ -32,8 +32,8 @@ pub fn way_back<Place: Key + Copy>(steps: [Transfer<Place>], done: Int) -> List<
 
   // `plan_checked` claims that its steps are reversible.
   claim if succeeds {
-    every held: List<Place> {
-      if is_reversible(steps, held) { undoes(result, steps[..done], held) }
+    every start: List<Place> {
+      if is_reversible(steps, start) { undoes(result, steps[..done], start) }
     }
   }
 
@@ -49,8 +49,8 @@ pub fn way_back<Place: Key + Copy>(steps: [Transfer<Place>], done: Int) -> List<
     }
 
     invariant every place in emptied { is_changed(steps[..done], place) }
-    invariant every held: List<Place> {
-      if is_reversible(steps, held) { is_back_at(steps[..done], at, back, emptied, held) }
+    invariant every start: List<Place> {
+      if is_reversible(steps, start) { is_back_at(steps[..done], at, back, emptied, start) }
     }
 
     spec (earlier, were_emptied) = (back, emptied)
@@ -64,10 +64,10 @@ pub fn way_back<Place: Key + Copy>(steps: [Transfer<Place>], done: Int) -> List<
     }
 
     emptied.add(step.to)
-    prove every held: List<Place> {
-      if is_reversible(steps, held) { is_back_at(steps[..done], at, back, emptied, held) }
+    prove every start: List<Place> {
+      if is_reversible(steps, start) { is_back_at(steps[..done], at, back, emptied, start) }
     } by {
-      step_is_undone(steps[..done], at, earlier, back[earlier.size], were_emptied, emptied, held)
+      step_is_undone(steps[..done], at, earlier, back[earlier.size], were_emptied, emptied, start)
     }
   }
 

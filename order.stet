@@ -20,21 +20,21 @@ pub fn turns(writers: [Int?]) -> List<Turn> {
   claim every source in 0..writers.size { has_turn(result, source) }
 
   var backward = List<Turn>(), seen = List.filled(writers.size, false), path = List<Int>()
-  for start in reverse 0..writers.size {
+  for first in reverse 0..writers.size {
     // The turns so far are a complete schedule for the sources that have been seen.
     invariant is_schedule(backward.reversed(), writers)
 
     spec later = backward.reversed()
 
-    // A source has only one writer, so all that must wait for `start` lie along one path. It ends
+    // A source has only one writer, so all that must wait for `first` lie along one path. It ends
     // at a source with no writer, or runs into an earlier path, or runs into itself.
-    var next: Int? = start
+    var next: Int? = first
     while next is some(source) and not seen[source] {
       // Each source on the path is written by the next, and none of them has a turn yet.
       invariant is_path(path, next, writers, later)
       invariant every i in 0..writers.size { seen[i] == (has_turn(later, i) or path.has(i)) }
-      invariant every i in start + 1..writers.size { seen[i] }
-      invariant seen[start] or next == start
+      invariant every i in first + 1..writers.size { seen[i] }
+      invariant seen[first] or next == first
       decreases seen.count(is_seen => not is_seen)
 
       seen[source] = true

@@ -80,12 +80,12 @@ fn make_every_call<Place: Key + Copy>(input: Input<Place>) {
 fn check_and_undo<Place: Key + Copy>(
   batch: [Transfer<Place>],
   spare: Place,
-  held: [Place],
+  start: [Place],
   done: Int,
 ) -> (List<Transfer<Place>>, List<StepBack<Place>>) {
-  claim if succeeds { undoes(result.1, result.0[..done], held) }
+  claim if succeeds { undoes(result.1, result.0[..done], start) }
 
-  steps = plan_checked(batch, spare, held)
+  steps = plan_checked(batch, spare, start)
   (steps, way_back(steps, done))
 }
 
@@ -93,12 +93,12 @@ fn check_and_undo<Place: Key + Copy>(
 fn skip_and_undo<Place: Key + Copy>(
   batch: [Transfer<Place>],
   spare: Place,
-  held: [Place],
+  start: [Place],
   done: Int,
 ) -> (List<Transfer<Place>>, List<StepBack<Place>>) {
-  claim if succeeds { undoes(result.1, result.0[..done], held) }
+  claim if succeeds { undoes(result.1, result.0[..done], start) }
 
-  steps = plan_skipping(batch, spare, held).steps
+  steps = plan_skipping(batch, spare, start).steps
   (steps, way_back(steps, done))
 }
 

@@ -127,18 +127,18 @@ fn without_taken<Place: Key + Copy>(
     exits.increment(from)
   }
 
-  for start, _ in source_of {
+  for first, _ in source_of {
     invariant counts_exits(exits, going) and drops_only_taken(going, source_of, held)
     invariant has_safe_choices(going, source_of, held)
     invariant every to, _ in going { _rest.has(to) or not is_taken(to, going, held) }
 
     // Dropping a destination may leave its source with no exit, and so on back along a chain.
-    var place = start
+    var place = first
     while full.has(place) and (exits.get(place) else 0) == 0 {
       invariant counts_exits(exits, going) and drops_only_taken(going, source_of, held)
       invariant has_safe_choices(going, source_of, held)
       invariant every to, _ in going {
-        to == place or (to != start and _rest.has(to)) or not is_taken(to, going, held)
+        to == place or (to != first and _rest.has(to)) or not is_taken(to, going, held)
       }
 
       decreases going.size

@@ -20,15 +20,16 @@ pub fn group<Place: Key + Copy>(
 
   var sources = Map<Place, Source<Place>>()
   for at, transfer in batch {
-    invariant every done in batch[..at] { done.from == done.to or sources.has(done.from) }
+    invariant every other in batch[..at] { other.from == other.to or sources.has(other.from) }
     invariant ends_with_moves(sources, batch[..at])
     invariant every from, source in sources {
       source.copies.is_empty() and goes_to(source_of, from, source.last)
     }
 
     invariant every from, source in sources {
-      (source.kind == :move)
-        == any done in batch[..at] { done.kind == :move and done.from == from and done.to != from }
+      (source.kind == :move) == any other in batch[..at] {
+        other.kind == :move and other.from == from and other.to != from
+      }
     }
 
     if transfer.from == transfer.to { continue }

@@ -118,24 +118,26 @@ proof fn unseen_step_is_harmless<Place: Key + Copy>(
 
 proof fn removed_value_is_ignored<Place: Key + Copy>(
   back: [StepBack<Place>],
-  done: [Transfer<Place>],
-  other_done: [Transfer<Place>],
+  performed: [Transfer<Place>],
+  other_performed: [Transfer<Place>],
   start: [Place],
   removed: Place,
 ) {
-  require back.size > 0, back[0] == :remove(removed), goes_back_safely(done, back, start)
-  require value_after(other_done, start, removed) is not none
+  require back.size > 0, back[0] == :remove(removed), goes_back_safely(performed, back, start)
+  require value_after(other_performed, start, removed) is not none
   require every place: Place {
-    place == removed or value_after(other_done, start, place) == value_after(done, start, place)
+    place == removed
+      or value_after(other_performed, start, place) == value_after(performed, start, place)
   }
 
   claim every place: Place {
-    value_after_back(other_done, back, start, place) == value_after_back(done, back, start, place)
+    value_after_back(other_performed, back, start, place)
+      == value_after_back(performed, back, start, place)
   }
 
-  claim goes_back_safely(other_done, back, start)
+  claim goes_back_safely(other_performed, back, start)
 
   if back.size > 1 {
-    removed_value_is_ignored(back[..back.size - 1], done, other_done, start, removed)
+    removed_value_is_ignored(back[..back.size - 1], performed, other_performed, start, removed)
   }
 }

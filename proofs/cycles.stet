@@ -5,7 +5,7 @@ part of moveplan
 // Whether `saved` has the last place of the cycle that starts at each of these turns.
 spec fn Job.are_cycle_ends(self, saved: [Place], starts: [Int]) -> Bool {
   saved.size == starts.size
-    and every i, start in starts { saved[i] == @place_at(@cycle_end(start)) }
+    and every i, first in starts { saved[i] == @place_at(@cycle_end(first)) }
 }
 
 // The places whose turns are from `first` to `last`.
@@ -17,11 +17,11 @@ spec fn Job.places_between(self, first: Int, last: Int) -> [Place] {
   if last < first { [] } else { @places_between(first, last - 1) + [@place_at(last)] }
 }
 
-proof fn marked_cycle_is_real<Place: Key + Copy>(job: Job<Place>, start: Int) {
-  require job.has_batch(), job.is_ordered(), 0 <= start <= job.cycle_end(start)
+proof fn marked_cycle_is_real<Place: Key + Copy>(job: Job<Place>, first: Int) {
+  require job.has_batch(), job.is_ordered(), 0 <= first <= job.cycle_end(first)
 
-  spec cycle = job.places_between(start, job.cycle_end(start))
-  claim is_cycle(cycle, job.batch), cycle.has(job.place_at(job.cycle_end(start)))
+  spec cycle = job.places_between(first, job.cycle_end(first))
+  claim is_cycle(cycle, job.batch), cycle.has(job.place_at(job.cycle_end(first)))
 
   prove every at, to in cycle {
     goes_to(job.source_of, cycle[if at + 1 < cycle.size { at + 1 } else { 0 }], to)

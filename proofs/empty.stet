@@ -30,14 +30,15 @@ spec fn overwrites_only<Place: Key + Copy>(
 proof fn overwrites_one_more<Place: Key + Copy>(
   before: [Transfer<Place>],
   steps: [Transfer<Place>],
-  done: [Place],
+  copies: [Place],
   next: Transfer<Place>,
 ) {
-  claim if is_sent(before, steps, next.from, done, :copy) and overwrites_only(before, steps, done) {
-    overwrites_only(before, steps + [next], done + [next.to])
+  claim if is_sent(before, steps, next.from, copies, :copy)
+      and overwrites_only(before, steps, copies) {
+    overwrites_only(before, steps + [next], copies + [next.to])
   }
 
-  prove done.has(next.to) == (done.count_of(next.to) > 0)
+  prove copies.has(next.to) == (copies.count_of(next.to) > 0)
 }
 
 proof fn saving_has_room<Place: Key + Copy>(
@@ -59,13 +60,13 @@ proof fn sending_has_room<Place: Key + Copy>(
   before: [Transfer<Place>],
   after: [Transfer<Place>],
   sent: SpecSet<Place>,
-  held: Place?,
+  in_spare: Place?,
   place: Place,
 ) {
   require job.is_grouped(), not sent.has(place), job.has_made_room(before)
-  require job.is_partway(before, sent, held), job.is_turn_of(place, before, after, held)
+  require job.is_partway(before, sent, in_spare), job.is_turn_of(place, before, after, in_spare)
   require every to, _ in job.sources {
-    if goes_to(job.source_of, place, to) { sent.has(to) or held == some(to) }
+    if goes_to(job.source_of, place, to) { sent.has(to) or in_spare == some(to) }
   }
 
   claim job.has_made_room(after)
@@ -98,30 +99,30 @@ proof fn overwriting_is_writing<Place: Key + Copy>(steps: [Transfer<Place>], pla
   claim 0 <= times_overwritten(steps, place) <= times_written(steps, place)
 }
 
-// Whether the spare is untouched, or has been emptied after each use but the one for `held`.
-spec fn Job.has_freed_spare(self, steps: [Transfer<Place>], held: Place?) -> Bool {
+// Whether the spare is untouched, or has been emptied after each use but the one for `in_spare`.
+spec fn Job.has_freed_spare(self, steps: [Transfer<Place>], in_spare: Place?) -> Bool {
   opaque
   if times_written(steps, @spare) == 0 {
-    held is none and times_overwritten(steps, @spare) == 0 and not is_empty(steps, @spare)
+    in_spare is none and times_overwritten(steps, @spare) == 0 and not is_empty(steps, @spare)
   } else {
-    times_overwritten(steps, @spare) == 1 and (held is not none or is_empty(steps, @spare))
+    times_overwritten(steps, @spare) == 1 and (in_spare is not none or is_empty(steps, @spare))
   }
 }
 
-// No source sends its value to the spare, and the one that's held there is moved out.
+// No source sends its value to the spare, and the one that's saved there is moved out.
 proof fn sending_frees_spare<Place: Key + Copy>(
   job: Job<Place>,
   before: [Transfer<Place>],
   after: [Transfer<Place>],
-  held: Place?,
+  in_spare: Place?,
   place: Place,
 ) {
-  require job.is_grouped(), job.has_freed_spare(before, held)
-  require job.is_turn_of(place, before, after, held)
-  claim job.has_freed_spare(after, if held == some(place) { none } else { held })
+  require job.is_grouped(), job.has_freed_spare(before, in_spare)
+  require job.is_turn_of(place, before, after, in_spare)
+  claim job.has_freed_spare(after, if in_spare == some(place) { none } else { in_spare })
 
   destinations = job.sources[place].copies + [job.sources[place].last]
   prove job.sources[place].times_sent(job.spare) == 0
   prove not destinations.has(job.spare)
-  prove is_empty(after, job.spare) == (held == some(place) or is_empty(before, job.spare))
+  prove is_empty(after, job.spare) == (in_spare == some(place) or is_empty(before, job.spare))
 }

@@ -7,18 +7,23 @@ spec fn Job.has_received(self, sent: SpecSet<Place>, place: Place) -> Bool {
   @source_of.get(place) is some(from) and from != place and sent.has(from)
 }
 
-// Describes every place once the sources in `sent` have had their turns, and the value of `held`
-// has been saved in the spare.
-spec fn Job.is_partway(self, steps: [Transfer<Place>], sent: SpecSet<Place>, held: Place?) -> Bool {
+// Describes every place once the sources in `sent` have had their turns, and the value of
+// `in_spare` has been saved in the spare.
+spec fn Job.is_partway(
+  self,
+  steps: [Transfer<Place>],
+  sent: SpecSet<Place>,
+  in_spare: Place?,
+) -> Bool {
   opaque
-  spare_is_right = if held is none {
+  spare_is_right = if in_spare is none {
     not has_value(steps, @spare, @spare)
   } else {
-    origin(steps, @spare, true) == held and origin(steps, @spare, false) == held
+    origin(steps, @spare, true) == in_spare and origin(steps, @spare, false) == in_spare
   }
 
   nothing_is_lost = every place, _ in @sources {
-    not @has_received(sent, place) or sent.has(place) or held == some(place)
+    not @has_received(sent, place) or sent.has(place) or in_spare == some(place)
   }
 
   writes_are_right = every place: Place {
@@ -28,7 +33,7 @@ spec fn Job.is_partway(self, steps: [Transfer<Place>], sent: SpecSet<Place>, hel
   values_are_right = every place: Place {
     every moves_empty: Bool {
       is_emptied =
-        moves_empty and (sent.has(place) or held == some(place)) and @is_moved_away(place)
+        moves_empty and (sent.has(place) or in_spare == some(place)) and @is_moved_away(place)
       own = if is_emptied { none } else { some(place) }
       expected = if @has_received(sent, place) { @source_of.get(place) } else { own }
       place == @spare or origin(steps, place, moves_empty) == expected
@@ -80,16 +85,16 @@ spec fn is_sent<Place: Key + Copy>(
   writes_are_right and reads_are_right and nothing_is_saved and values_are_right
 }
 
-// Whether `after` goes on from `before` to send this source's value, from the spare if it's held.
+// Whether `after` goes on from `before` to send this source's value, from the spare if it's there.
 spec fn Job.is_turn_of(
   self,
   place: Place,
   before: [Transfer<Place>],
   after: [Transfer<Place>],
-  held: Place?,
+  in_spare: Place?,
 ) -> Bool {
   source = @sources.get(place) else return false
-  (holder, kind) = if held == some(place) { (@spare, Kind.move) } else { (place, source.kind) }
+  (holder, kind) = if in_spare == some(place) { (@spare, Kind.move) } else { (place, source.kind) }
   if source.times_sent(holder) == 0 {
     is_sent(before, after, holder, source.copies + [source.last], kind)
       and overwrites_only(before, after, source.copies + [source.last])
@@ -117,16 +122,20 @@ proof fn sending_is_safe<Place: Key + Copy>(
   before: [Transfer<Place>],
   after: [Transfer<Place>],
   sent: SpecSet<Place>,
-  held: Place?,
+  in_spare: Place?,
   place: Place,
 ) {
   require job.is_grouped(), not sent.has(place)
-  require job.is_partway(before, sent, held), job.is_turn_of(place, before, after, held)
+  require job.is_partway(before, sent, in_spare), job.is_turn_of(place, before, after, in_spare)
   require every to, _ in job.sources {
-    if goes_to(job.source_of, place, to) { sent.has(to) or held == some(to) }
+    if goes_to(job.source_of, place, to) { sent.has(to) or in_spare == some(to) }
   }
 
-  claim job.is_partway(after, sent.with_key(place), if held == some(place) { none } else { held })
+  claim job.is_partway(
+    after,
+    sent.with_key(place),
+    if in_spare == some(place) { none } else { in_spare },
+  )
   claim saved_places(after, job.spare) == saved_places(before, job.spare)
 
   destinations = job.sources[place].copies + [job.sources[place].last]

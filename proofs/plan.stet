@@ -42,8 +42,8 @@ spec fn Job.place_at(self, at: Int) -> Place {
 }
 
 // The last turn of the cycle that starts at this one.
-spec fn Job.cycle_end(self, start: Int) -> Int {
-  start + (@turns.get(start)?.cycle_size else 0) - 1
+spec fn Job.cycle_end(self, first: Int) -> Int {
+  first + (@turns.get(first)?.cycle_size else 0) - 1
 }
 
 spec fn Job.sent_before(self, at: Int) -> SpecSet<Place> {
@@ -56,7 +56,7 @@ spec fn Job.sent_before(self, at: Int) -> SpecSet<Place> {
 
 // The first turn of each cycle that starts before this turn.
 spec fn Job.starts_before(self, at: Int) -> [Int] {
-  claim every start in result { 0 <= start < at and start <= @cycle_end(start) }
+  claim every first in result { 0 <= first < at and first <= @cycle_end(first) }
   claim every j in 0..result.size {
     every i in 0..j { result[i] < result[j] }
   }
@@ -69,22 +69,23 @@ spec fn Job.starts_before(self, at: Int) -> [Int] {
   }
 }
 
-spec fn Job.held(self, saved: Int?) -> Place? {
+// The place whose value is in the spare, given its position among the sources.
+spec fn Job.in_spare(self, saved: Int?) -> Place? {
   if saved is some(source) and 0 <= source < @sources.size { @sources.key_at(source) } else { none }
 }
 
 // Whether these steps take the turns before `at`, and save a value for each cycle that starts
 // before `opened`. Only the value for a cycle that hasn't ended is still in the spare.
 spec fn Job.has_reached(self, steps: [Transfer<Place>], at: Int, opened: Int, saved: Int?) -> Bool {
-  @is_partway(steps, @sent_before(at), @held(saved))
+  @is_partway(steps, @sent_before(at), @in_spare(saved))
     and @has_made_room(steps)
-    and @has_freed_spare(steps, @held(saved))
+    and @has_freed_spare(steps, @in_spare(saved))
     and @are_cycle_ends(saved_places(steps, @spare), @starts_before(opened))
-    and (saved is none or any start in 0..opened {
-      at <= @cycle_end(start) and saved == @turns.get(@cycle_end(start))?.source
+    and (saved is none or any first in 0..opened {
+      at <= @cycle_end(first) and saved == @turns.get(@cycle_end(first))?.source
     })
-    and every start in 0..opened {
-      @cycle_end(start) < at or saved == @turns.get(@cycle_end(start))?.source
+    and every first in 0..opened {
+      @cycle_end(first) < at or saved == @turns.get(@cycle_end(first))?.source
     }
 }
 
@@ -133,7 +134,7 @@ proof fn turn_is_safe<Place: Key + Copy>(
   saved: Int?,
 ) {
   require job.is_ready(), 0 <= at < job.turns.size, job.has_reached(before, at, at + 1, saved)
-  require job.is_turn_of(job.place_at(at), before, after, job.held(saved))
+  require job.is_turn_of(job.place_at(at), before, after, job.in_spare(saved))
   claim job.has_reached(
     after,
     at + 1,
@@ -150,14 +151,14 @@ proof fn turn_is_safe<Place: Key + Copy>(
   }
 
   prove every to, _ in job.sources {
-    if goes_to(job.source_of, place, to) { sent.has(to) or job.held(saved) == some(to) }
+    if goes_to(job.source_of, place, to) { sent.has(to) or job.in_spare(saved) == some(to) }
   } by {
     every_source_has_turn(job, to)
   }
 
-  sending_is_safe(job, before, after, sent, job.held(saved), place)
-  sending_has_room(job, before, after, sent, job.held(saved), place)
-  sending_frees_spare(job, before, after, job.held(saved), place)
+  sending_is_safe(job, before, after, sent, job.in_spare(saved), place)
+  sending_has_room(job, before, after, sent, job.in_spare(saved), place)
+  sending_frees_spare(job, before, after, job.in_spare(saved), place)
 }
 
 proof fn every_source_has_turn<Place: Key + Copy>(job: Job<Place>, place: Place) {

@@ -164,28 +164,31 @@ spec fn whereabouts<Place: Key + Copy>(steps: [Transfer<Place>], value: Place) -
 
 proof fn value_is_kept<Place: Key + Copy>(
   steps: [Transfer<Place>],
-  held: [Place],
+  start: [Place],
   value: Place,
   done: Int,
 ) {
-  require is_reversible(steps, held), held.has(value), 0 <= done <= steps.size
+  require is_reversible(steps, start), start.has(value), 0 <= done <= steps.size
   decreases done
 
   spec place = whereabouts(steps[..done], value)
-  claim value_after(steps[..done], held, place) == some(value), not is_copied(steps[..done], place)
+  claim value_after(steps[..done], start, place) == some(value), not is_copied(steps[..done], place)
 
-  if done > 0 { value_is_kept(steps, held, value, done - 1) }
+  if done > 0 { value_is_kept(steps, start, value, done - 1) }
 }
 
-proof fn reversible_steps_lose_nothing<Place: Key + Copy>(steps: [Transfer<Place>], held: [Place]) {
-  require is_reversible(steps, held)
-  claim loses_nothing(steps, held)
+proof fn reversible_steps_lose_nothing<Place: Key + Copy>(
+  steps: [Transfer<Place>],
+  start: [Place],
+) {
+  require is_reversible(steps, start)
+  claim loses_nothing(steps, start)
 
   prove every done in 0..=steps.size {
-    every value in held {
-      any place: Place { value_after(steps[..done], held, place) == some(value) }
+    every value in start {
+      any place: Place { value_after(steps[..done], start, place) == some(value) }
     }
   } by {
-    value_is_kept(steps, held, value, done)
+    value_is_kept(steps, start, value, done)
   }
 }

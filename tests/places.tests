@@ -70,11 +70,14 @@ fn check_each_type(batch: [Transfer<Int>]) {
 }
 
 test "two versions of a file are swapped" {
-  aside = File { folder: ["tmp"], name: "notes" }
+  temporary = File { folder: ["tmp"], name: "notes" }
   first = File { folder: ["home"], name: "notes", version: 1 }
   second = File { ..first, version: 2 }
-  expect plan([Transfer.move(first, second), Transfer.move(second, first)], aside)
-    == [Transfer.move(first, aside), Transfer.move(second, first), Transfer.move(aside, second)]
+  expect plan([Transfer.move(first, second), Transfer.move(second, first)], temporary) == [
+    Transfer.move(first, temporary),
+    Transfer.move(second, first),
+    Transfer.move(temporary, second),
+  ]
 }
 
 test "a batch gets the same steps whatever its places are" (allowed: AllowedBatch) {
