@@ -1,5 +1,5 @@
 // The definitions that the claims of `way_back_checked` are written in, along with those in
-// checked_rules.stet. None of them is compiled.
+// checked_rules.stet and back_rules.stet. None of them is compiled.
 
 part of moveplan
 

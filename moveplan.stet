@@ -3,11 +3,24 @@
 
 pub module
 
-part checked, skipping, back, checked_back
-part rules, checked_rules, skipping_rules, checked_back_rules
-part proofs/plan, proofs/places, proofs/cycles, proofs/moves, proofs/empty
-part proofs/spare, proofs/problems, proofs/reversible, proofs/back, proofs/skipping
-part proofs/mismatches, proofs/crash
+// Each call has its code, then the rules that its claims are written in, and then a folder of
+// proofs. The code of `plan` is in this file, with the modules `sources` and `order`.
+part rules
+part proofs/plan/job, proofs/plan/places, proofs/plan/cycles, proofs/plan/moves
+part proofs/plan/room, proofs/plan/spare
+
+part checked, checked_rules
+part proofs/plan_checked/problems, proofs/plan_checked/finding_cycles
+part proofs/plan_checked/reversible
+
+part skipping, skipping_rules
+part proofs/plan_skipping/skips
+
+part back, back_rules
+part proofs/way_back/undoing
+
+part checked_back, checked_back_rules
+part proofs/way_back_checked/mismatches, proofs/way_back_checked/crash
 
 import ./order { Turn }
 import ./sources { Source, ends_with_moves, goes_to, group, has_kinds, is_grouped, lists_sources }

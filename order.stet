@@ -3,7 +3,7 @@
 // The sources are numbered from 0. A source's writer is the other source, if any, whose value is
 // going to its place. So a source has to send its own value before its writer does.
 
-part proofs/order
+part proofs/plan/order
 
 // One source's turn to send its value. If a cycle starts here, `cycle_size` is the number of turns
 // in it, and otherwise it's 0. Each source in a cycle is overwritten by the next, and the last by

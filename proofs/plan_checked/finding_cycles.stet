@@ -1,4 +1,5 @@
-// The lemmas that show that a plan writes to the spare exactly when its batch has a cycle.
+// The lemmas that let `plan_checked` find out whether a batch has a cycle: it does exactly when its
+// plan writes to the spare.
 
 part of moveplan
 
