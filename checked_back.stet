@@ -119,7 +119,7 @@ fn mismatches_after<Place: Key + Copy>(
   held: [Place],
 ) -> List<Mismatch> {
   proved require 0 <= done <= steps.size
-  claim lists_mismatches(result, steps, done, held, 2 * steps.size)
+  claim lists_mismatches(result, steps, done, held, steps.size)
   claim result.is_empty() == is_as_left(steps, done, held)
 
   // Whether each place that those steps have filled or emptied is left held.
@@ -138,7 +138,7 @@ fn mismatches_after<Place: Key + Copy>(
   var mismatches = List<Mismatch>(), named = Set<Place>()
   for at, step in steps {
     invariant every place: Place { named.has(place) == is_named(steps[..at], place) }
-    invariant lists_mismatches(mismatches, steps, done, held, 2 * at)
+    invariant lists_mismatches(mismatches, steps, done, held, at)
 
     if named.add(step.from) and full.has(step.from) != (changed.get(step.from) else true) {
       mismatches.push(Mismatch { at, side: :source, is_held: full.has(step.from) })

@@ -61,7 +61,8 @@ fn explain_problem(problem: Problem, batch: [Transfer<Str>]) -> Text {
   }
 }
 
-// Prints the commands for the moves that can go ahead, and names the files that stay behind.
+// Prints the moves and copies that go ahead, and then each transfer that's skipped. A skipped
+// transfer's source may still be moved or replaced, if another transfer from it goes ahead.
 fn print_skipping(batch: [Transfer<Str>], existing: [Str]) {
   answer = plan_skipping(batch, "spare.tmp", existing)
   for step in answer.steps { print_step(step) }

@@ -70,7 +70,12 @@ test "steps that were saved can be undone another day" {
   batch = [Transfer<Text>.copy("a", "b"), Transfer<Text>.move("c", "a")]
   saved = json.encode(Journal { steps: plan_checked(batch, "t", ["a", "c"]), done: 2 })
   journal = json.decode<Journal>(saved)
-  expect way_back(journal.steps, journal.done) == [:move("a", "c"), :move("b", "a")]
+  back = way_back_checked(journal.steps, journal.done, ["a", "b"])
+  expect back == [:move("a", "c"), :move("b", "a")]
+
+  // If a new file has appeared at c since then, only the checked way back refuses to replace it.
+  expect way_back_checked(journal.steps, journal.done, ["a", "b", "c"]) fails Mismatches(_)
+  expect way_back(journal.steps, journal.done) == back
 }
 
 // Writes out the checked way back, from a saved count and the places that are held now.

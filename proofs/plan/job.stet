@@ -20,6 +20,11 @@ spec fn Job.is_grouped(self) -> Bool {
   is_grouped(@sources, @source_of) and not @sources.has(@spare) and not @source_of.has(@spare)
 }
 
+// Whether `writers` is right about each source, and `turns` is a schedule for them all.
+//
+// A List has at most 2^48 items, but a spec's list has no limit. The bound on `turns` shows that a
+// cycle's places, and the saved places, fit in a List. It's true of any real turns, so it doesn't
+// limit a batch.
 spec fn Job.is_ordered(self) -> Bool {
   @writers.size == @sources.size
     and @turns.size <= 1 << 48

@@ -3,17 +3,16 @@
 
 part of moveplan
 
-// Whether these are the mismatches among the first `count` sources and destinations, in order.
+// Whether these are the mismatches at the steps before `end`, in order.
 spec fn lists_mismatches<Place: Key>(
   mismatches: [Mismatch],
   steps: [Transfer<Place>],
   done: Int,
   held: [Place],
-  count: Int,
+  end: Int,
 ) -> Bool {
   are_in_step_order(mismatches) and every mismatch: Mismatch {
-    mismatches.has(mismatch)
-      == (turn_to_be_named(mismatch) < count and is_mismatch(mismatch, steps, done, held))
+    mismatches.has(mismatch) == (mismatch.at < end and is_mismatch(mismatch, steps, done, held))
   }
 }
 
@@ -25,7 +24,7 @@ proof fn no_mismatch_is_missed<Place: Key + Copy>(
   held: [Place],
 ) {
   require steps.size <= 1 << 48  // So that each index fits in a Mismatch.
-  require 0 <= done <= steps.size, lists_mismatches(mismatches, steps, done, held, 2 * steps.size)
+  require 0 <= done <= steps.size, lists_mismatches(mismatches, steps, done, held, steps.size)
   claim mismatches.is_empty() == is_as_left(steps, done, held)
 
   if mismatches.first() is none {
