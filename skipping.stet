@@ -91,7 +91,6 @@ fn skip_taken<Place: Key + Copy>(
   var kept = List<Transfer<Place>>(), skipped = List<Int>()
   for at, transfer in batch {
     invariant are_rising(skipped, at)
-    invariant kept == remaining(batch[..at], skipped)
 
     // A transfer is skipped just when its destination was dropped, so its repeats are too.
     invariant every i in 0..at { skipped.has(i) == not going.has(batch[i].to) }

@@ -13,6 +13,7 @@ proof fn checked_plan_is_safe<Place: Key + Copy>(
   require is_plan_for(steps, batch, spare), has_no_problems(batch, spare, held)
   claim is_reversible(steps, held), loses_nothing(steps, held)
 
+  // If the spare is held, the batch has no cycle, so no step writes to the spare.
   spare_is_for_cycles(steps, batch, spare)
   checked_plan_is_reversible(steps, batch, spare, held)
   reversible_steps_lose_nothing(steps, held)
