@@ -31,7 +31,7 @@ A place is any type that can be a Map's key and be copied, such as text, an inte
 |-|-|
 | `plan(batch, spare)` | Use it when destinations may be overwritten. It fails with a `Clash` if two different sources go to one destination, or if the batch mentions the spare. |
 | `plan_checked(batch, spare, held)` | Use it when no value may be lost. It gives the same steps or Clash, but fails with `Problems` if a source is empty, a held destination isn't also a source, or a cycle needs a spare that's held. |
-| `plan_skipping(batch, spare, held)` | Use it for a checked plan that skips the transfers that would lose a value, and does the rest. It returns the `steps` and the `skipped` indexes. One skip can cause others along a chain. |
+| `plan_skipping(batch, spare, held)` | Use it for a checked plan that skips the transfers that would lose a value, and does the rest. It returns the `steps` and the `skipped` indexes. One skip can cause others along a chain. A clash or any other problem still refuses the whole batch. |
 | `way_back(steps, done)` | Use it to undo the first `done` steps of a checked plan straight away. Each step back is `:move(from, to)` or `:remove(place)`. A count that's out of range fails with `BadCount`. |
 | `way_back_checked(steps, done, held)` | Use it to undo after a crash, or some time later, from saved steps and a saved count that may be one short. It also fails with `Mismatches` if the places held now fit neither that count nor the next. `mismatch.place(steps)` names each place at fault. |
 
@@ -56,7 +56,7 @@ demo/main.stet shuffles registers, explains refusals, undoes a batch and skips a
 - **A way back is only right for a checked plan's steps,** and for places that a move really empties. It isn't for the steps of `plan`, or for registers.
 - **`way_back` trusts its count, and can't tell if the places have changed.** If they have, or the count is even one short, it may remove a value's only copy. A step that failed has to have changed nothing, so write a copy under another name and rename it into place.
 - **`way_back_checked` sees which places are held, but not what they hold.** It can miss an edit or a repeated undo, and then destroy a value. A swap, for one, leaves the same places held as it found.
-- **If the first uncounted step is a copy, `way_back_checked` removes whatever is at its destination,** since the copy may have been cut short. That includes a place that you left off `held`, which otherwise causes a refusal until it's replaced. It also refuses if a failed copy has emptied a held destination.
+- **If the first uncounted step is a copy, `way_back_checked` removes whatever is at its destination,** since the copy may have been cut short. That includes a place that you left off the plan's `held`, which otherwise causes a refusal until it's replaced. It also refuses if a failed copy has emptied a held destination.
 - **If a step back fails, carry on from that step of the same list.** Neither call is meant for an undo that's half done, and asking again may remove a value's last copy.
 - **After a crash, the spare may hold a value's only copy.** Undo first, and don't clear the spare to get past `:spare_in_use`.
 

@@ -17,7 +17,7 @@ BadCount is Shown {
 }
 
 // Returns the steps that put every place back as it started, once the first `done` of these steps
-// have been performed. That's only promised for steps from `plan_checked`.
+// have been performed. That's only promised for a checked plan's steps, skipping or not.
 pub fn way_back<Place: Key + Copy>(steps: [Transfer<Place>], done: Int) -> List<StepBack<Place>>
     fails BadCount {
   claim terminates
